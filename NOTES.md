@@ -1,0 +1,22 @@
+# Notes
+
+## Open questions about the spec
+- **What is in a record?** The spec doesn't say. Here a record number *is* the catch: its 18 digits
+  hold the phone that recorded it, that phone's serial number, the fisher, the species and the
+  weight. Solving for a number recovers the whole catch, so no text is spent on fetching details.
+  The price is that everything has to fit below the prime: 99 phones, 99,999 catches recorded on
+  each, 10,000 fishers, 100 species and 999.99 kg in one catch. Every phone is taken to have the
+  same lists of fishers and species.
+- **Can a catch be corrected or withdrawn?** The spec has no such step, so lists only grow.
+- **Who texts whom?** Phone 1 is the office, and every other phone reconciles with it alone, which
+  takes the fewest texts. While the office's battery is dead, the others wait for it.
+- **Why are the lists almost the same?** A catch is taken to be copied for free to the phones that
+  are at the landing. Texts only mend what a phone missed.
+
+## Rules that must always hold
+1. No text is longer than the character limit.
+2. Evaluations from different snapshots are never combined.
+3. A solution that fails its spare checks is never applied.
+4. Each catch counts exactly once in its fisher's total, however often it's sent.
+5. No catch is lost or made up, whatever happens to texts and batteries.
+6. Once texts get through, every phone ends up with every catch, and then the texting stops.
