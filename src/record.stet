@@ -1,0 +1,53 @@
+// A catch, and the record number that stands for it.
+//
+// The number holds the whole catch in its digits, so a phone that solves for a number needs no
+// further text to learn what it means:
+//
+//     03 00017 0042 05 01250
+//     |  |     |    |  the weight, 12.50 kg
+//     |  |     |    the species
+//     |  |     the fisher
+//     |  that phone's serial number, which tells two alike catches apart
+//     the phone that recorded it
+
+pub const max_phones = 99
+pub const max_serial = 99_999
+pub const max_fishers = 10_000
+pub const max_species = 100
+
+pub type Number = Int where 0 <= it < 1_000_000_000_000_000_000
+pub type PhoneId = Int where 0 <= it <= max_phones
+pub type Serial = Int where 0 <= it <= max_serial
+pub type Kg = Decimal(2)
+pub type Weight = Kg where 0 <= it <= 999.99
+
+// Fishers and species go by their positions in lists that every phone has.
+pub type Fisher = Int where 0 <= it < max_fishers
+pub type Species = Int where 0 <= it < max_species
+
+pub data Catch { fisher: Fisher, species: Species, weight: Weight }
+pub data Record { phone: PhoneId, serial: Serial, landed: Catch }
+
+pub fn Record.number(self) -> Number {
+  id = @phone * 100_000 + @serial
+  ((id * 10_000 + @landed.fisher) * 100 + @landed.species) * 100_000 + @landed.weight.units
+}
+
+pub fn Record.of(number: Number) -> Record {
+  id = number / 100_000_000_000
+  landed = Catch {
+    fisher: number / 10_000_000 % 10_000,
+    species: number / 100_000 % 100,
+    weight: Kg.units(number % 100_000),
+  }
+
+  Record { phone: id / 100_000, serial: id % 100_000, landed }
+}
+
+// So no two records have the same number.
+pub proof fn number_reads_back(record: Record) { claim Record.of(record.number()) == record }
+
+test "the digits are laid out as the diagram shows" {
+  landed = Catch { fisher: 42, species: 5, weight: 12.50 }
+  expect Record { phone: 3, serial: 17, landed }.number() == 3_00017_0042_05_01250
+}
