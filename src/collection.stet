@@ -1,0 +1,60 @@
+// The evaluations that have arrived from one phone, all of them from its newest snapshot.
+import ./record { Number }
+import ./sketch { Evaluations, Point }
+import ./wire { Batch, Request, Snapshot }
+
+pub type Collection {
+  pub readonly snapshot: Snapshot = 0,
+  pub readonly evaluations: Evaluations = Map(),
+  next_point: Point = 0,  // Just past every point that has arrived.
+}
+
+pub fn Collection.new() -> Collection { Collection {} }
+
+// These say that evaluations are what a phone with this ledger would send for the snapshot.
+spec fn Collection.is_true_of(self, ledger: [Number]) -> Bool {
+  @snapshot <= ledger.size
+    and every point, value in @evaluations { value == sketch.value_at(ledger[..@snapshot], point) }
+}
+
+pub spec fn is_batch_true_of(batch: Batch, ledger: [Number]) -> Bool {
+  batch.snapshot <= ledger.size and every at, value in batch.values {
+    value == sketch.value_at(ledger[..batch.snapshot], batch.first +% u32.wrap(at))
+  }
+}
+
+// A newer snapshot replaces what was collected, and an older one is ignored.
+pub fn Collection.add(edit self, batch: Batch) {
+  claim @snapshot == max(old @snapshot, batch.snapshot)
+  claim if batch.snapshot < old @snapshot { identical(self, old self) }
+
+  // Whichever snapshots the batches come from, what's collected describes a single one.
+  claim every ledger: List<Number> {
+    if (old self).is_true_of(ledger) and is_batch_true_of(batch, ledger) { @is_true_of(ledger) }
+  }
+
+  if batch.snapshot < @snapshot { return }
+  if batch.snapshot > @snapshot { self = Collection { snapshot: batch.snapshot } }
+  for at, value in batch.values { @evaluations[batch.first +% u32.wrap(at)] = value }
+  @next_point = max(@next_point, batch.first +% u32.wrap(batch.values.size))
+}
+
+// Says what to ask for when these evaluations weren't enough. Returns none if they should have been
+// enough for any list, which means that one of them is wrong.
+//
+// Lost evaluations are never asked for again, since new ones are just as good. Growing by half
+// keeps down both the number of requests and the evaluations that turn out not to be needed.
+pub fn Collection.request(self, our_size: Size, per_text: Size) -> Request? {
+  require per_text > 0
+
+  have = @evaluations.size
+  at_least = sketch.evaluations_for((@snapshot - our_size).abs())
+  at_most = sketch.evaluations_for(@snapshot)
+  if have >= at_most { return none }
+
+  wanted = min(max(at_least, have + have / 2 + 1), at_most)
+
+  // A request for more than fits is made up by the next one.
+  count = u32.of((wanted - have).round_up(per_text)) else u32.max_value()
+  Request { snapshot: @snapshot, first: @next_point, count }
+}
