@@ -44,6 +44,15 @@ pub fn Ledger.add(edit self, number: Number) -> ignorable Bool {
   true
 }
 
+pub fn Ledger.add_all(edit self, numbers: [Number]) {
+  claim @numbers.starts_with(old @numbers)
+  claim every number: Number {
+    @numbers.has(number) == ((old @numbers).has(number) or numbers.has(number))
+  }
+
+  for number in numbers { @add(number) }
+}
+
 pub fn Ledger.total(self, fisher: Fisher) -> Kg {
   claim result.units == weight_of(fisher, @numbers)
 

@@ -1,0 +1,157 @@
+// The rules that a phone follows with one partner. Both ends follow the same ones.
+//
+// A phone that has catches which its partner hasn't confirmed offers one text of evaluations. The
+// partner solves for what it lacks and confirms, or else asks for more. Only the offering side ever
+// retries, which makes up for any lost text and for a dead battery at either end.
+//
+// Times are measured from any fixed start.
+import ./collection { Collection }
+import ./ledger { Ledger }
+import ./record { Number }
+import ./sketch { Point }
+import ./wire { Batch, Limit, Message, Request, Snapshot }
+
+// Time is free and texts aren't, so an answer waits for the rest of a batch to arrive.
+const answer_wait = 15m
+const first_retry_wait = 1h
+const longest_retry_wait = 8h
+
+// An offer waits for a pause in the landings, but not forever.
+const longest_offer_wait = 12h
+
+pub type Link {
+  limit: Limit,
+  pause: Duration,                       // How long things have to be quiet before an offer.
+  pub readonly confirmed: Snapshot = 0,  // The partner holds this snapshot of ours.
+  solved: Snapshot = 0,                  // We hold this snapshot of the partner's.
+  memory: Memory = Memory {},
+}
+
+// The part that a dead battery wipes.
+type Memory {
+  collection: Collection = Collection(),
+  answer_at: Duration? = none,
+  heard_at: Duration = 0s,
+  offer: Offer = :not_needed,
+  next_point: Point = 0,
+  last_request: Request? = none,
+}
+
+type Offer = not_needed | waiting(since: Duration) | sent(at: Duration, retry_wait: Duration)
+
+pub fn Link.new(limit: Limit, pause: Duration) -> Link { Link { limit, pause } }
+
+pub fn Link.lose_memory(edit self) { @memory = Memory {} }
+
+pub fn Link.is_idle(self, ledger: Ledger) -> Bool {
+  @confirmed == ledger.size() and @memory.answer_at is none
+}
+
+// Returns the reply, if one is due at once.
+pub fn Link.receive(edit self, message: Message, ledger: Ledger, now: Duration) -> Message? {
+  claim if result is some(:values(batch)) { collection.is_batch_true_of(batch, ledger.numbers) }
+
+  @memory.heard_at = now
+  match message {
+    :values(batch) => {
+      if batch.snapshot > @solved { @memory.collection.add(batch) }
+      @memory.answer_at = now + answer_wait
+    }
+    :more(request) => if @should_serve(request, ledger) {
+      @memory.last_request = request
+      @memory.offer = :sent(now, first_retry_wait)
+      return :values(@evaluate(ledger, request))
+    }
+    :holds(snapshot) => if @confirmed < snapshot <= ledger.size() {
+      @confirmed = snapshot
+      @memory.offer = :not_needed
+    }
+  }
+
+  none
+}
+
+// A late or repeated request isn't worth paying for.
+fn Link.should_serve(self, request: Request, ledger: Ledger) -> Bool {
+  @confirmed < request.snapshot <= ledger.size() and @memory.last_request != request
+}
+
+fn Link.evaluate(edit self, ledger: Ledger, request: Request) -> Batch {
+  require request.snapshot <= ledger.size()
+
+  claim collection.is_batch_true_of(result, ledger.numbers)
+
+  count = min(Int(request.count), sketch.evaluations_for(request.snapshot))
+  numbers = ledger.numbers[..request.snapshot]
+  values = List.filled_by(count, at => sketch.evaluate(numbers, request.first +% u32.wrap(at)))
+  @memory.next_point = request.first +% u32.wrap(count)
+  Batch { snapshot: request.snapshot, first: request.first, values }
+}
+
+// Makes or repeats an offer, if one is due. `changed_at` is when the ledger last grew.
+pub fn Link.offer(edit self, ledger: Ledger, changed_at: Duration, now: Duration) -> Message? {
+  claim if result is some(:values(batch)) { collection.is_batch_true_of(batch, ledger.numbers) }
+
+  if @confirmed == ledger.size() {
+    @memory.offer = :not_needed
+    return none
+  }
+
+  match @memory.offer {
+    :not_needed => {
+      @memory.offer = :waiting(now)
+      return none
+    }
+    :waiting(since) => {
+      quiet_since = max(changed_at, @memory.heard_at)
+      if now < min(quiet_since + @pause, since + longest_offer_wait) { return none }
+      @memory.offer = :sent(now, first_retry_wait)
+    }
+    :sent(at, retry_wait) => {
+      if now < at + retry_wait { return none }
+      @memory.offer = :sent(now, min(retry_wait * 2, longest_retry_wait))
+    }
+  }
+
+  // A retry uses new points, so it still helps if only the answer was lost.
+  count = u32(wire.values_per_text(@limit))
+  :values(@evaluate(ledger, Request { snapshot: ledger.size(), first: @memory.next_point, count }))
+}
+
+// Answers the partner's offer, if that's due, and adds the catches that it reveals.
+pub fn Link.answer(edit self, edit ledger: Ledger, now: Duration) -> Message? {
+  spec collected = old @memory.collection
+  spec before = old ledger.numbers
+  claim ledger.numbers.starts_with(before)
+
+  // The ledger only changes by a solution that passed its checks, and then it gains just that.
+  claim ledger.numbers == before
+    or sketch.solve(before, collected.snapshot, collected.evaluations) is some(theirs)
+      and every number: Number {
+        ledger.numbers.has(number) == (before.has(number) or theirs.has(number))
+      }
+
+  if now < try @memory.answer_at { return none }
+  @memory.answer_at = none
+  snapshot = @memory.collection.snapshot
+  if snapshot <= @solved { return :holds(@solved) }
+
+  theirs = sketch.solve(ledger.numbers, snapshot, @memory.collection.evaluations)
+    else return @ask_for_more(ledger.size())
+  ledger.add_all(theirs)
+  @solved = snapshot
+  @memory.collection = Collection()
+
+  // If we had nothing that they lacked, there's no need for an offer of our own.
+  if ledger.size() == snapshot { @confirmed = snapshot }
+  :holds(snapshot)
+}
+
+fn Link.ask_for_more(edit self, our_size: Size) -> Message? {
+  request = @memory.collection.request(our_size, wire.values_per_text(@limit)) else {
+    @memory.collection = Collection()  // It's spoiled. The partner's retry will start a new one.
+    return none
+  }
+
+  :more(request)
+}

@@ -1,0 +1,102 @@
+// One end of a link, with a clock of its own.
+type End { link: Link = Link(160, 1h), ledger: Ledger = Ledger(), now: Duration = 0s }
+
+fn holding(low: Number, high: Number) -> End {
+  var end = End {}
+  for number in low..high { end.ledger.add(number) }
+  end
+}
+
+// Lets time pass until an offer is made.
+fn End.next_offer(edit self) -> Message {
+  for _ in 0..24 * 60 {
+    if @link.offer(@ledger, 0s, @now) is some(offer) { return offer }
+    @now += 1m
+  }
+
+  panic("there was no offer for a day")
+}
+
+// Takes a message, and returns the reply that comes at once or after the wait.
+fn End.reply_to(edit self, message: Message?) -> Message? {
+  if @link.receive(try message, @ledger, @now) is some(reply) { return reply }
+  @now += answer_wait
+  @link.answer(edit @ledger, @now)
+}
+
+test "ten differences take one text and its confirmation" {
+  var ana = holding(0, 200), babul = holding(5, 205)
+  confirmation = babul.reply_to(ana.next_offer())
+  expect confirmation == :holds(200) and babul.ledger.size() == 205
+  expect ana.reply_to(confirmation) is none and ana.link.is_idle(ana.ledger)
+
+  // Babul still has five to offer. Once Ana has them, she knows that he lacks nothing.
+  expect not babul.link.is_idle(babul.ledger)
+  expect babul.reply_to(ana.reply_to(babul.next_offer())) is none
+  expect ana.ledger.size() == 205
+  expect ana.link.is_idle(ana.ledger) and babul.link.is_idle(babul.ledger)
+}
+
+test "eleven differences need more, and nothing is applied until then" {
+  var ana = holding(0, 200), babul = holding(6, 205)
+  request = babul.reply_to(ana.next_offer())
+  expect request == :more(Request { snapshot: 200, first: 13, count: 13 })
+  expect babul.ledger.size() == 199
+
+  // Ana answers for the snapshot that was asked about, though she has restarted and has more now.
+  ana.link.lose_memory()
+  ana.ledger.add(999)
+  expect babul.reply_to(ana.reply_to(request)) == :holds(200)
+  expect babul.ledger.size() == 205 and not babul.ledger.has(999)
+  expect ana.reply_to(request) is none
+}
+
+test "two snapshots' evaluations don't add up to a solution" {
+  var ana = holding(0, 200), babul = holding(15, 200)
+  expect babul.reply_to(ana.next_offer()) is some(:more(_))
+  ana.ledger.add(999)
+  request = babul.reply_to(ana.next_offer())
+  expect request == :more(Request { snapshot: 201, first: 26, count: 13 })
+  expect babul.reply_to(ana.reply_to(request)) == :holds(201)
+}
+
+test "a lost confirmation is sent again, even after a dead battery" {
+  var ana = holding(0, 200), babul = holding(3, 200)
+  _ = babul.reply_to(ana.next_offer())
+  babul.link.lose_memory()
+  babul.ledger.add_all(holding(500, 600).ledger.numbers)
+  expect babul.reply_to(ana.next_offer()) == :holds(200)
+}
+
+test "retries slow down to one in eight hours" {
+  var ana = holding(0, 5), hours = List<Int>()
+  for _ in 0..7 {
+    _ = ana.next_offer()
+    hours.push(ana.now / 1h)
+  }
+
+  expect hours == [1, 2, 4, 8, 16, 24, 32]
+}
+
+test "landings that never pause hold an offer back for twelve hours at most" {
+  var ana = holding(0, 5)
+  for hour in 0..=12 {
+    expect (ana.link.offer(ana.ledger, 1h * hour, 1h * hour) is not none) == (hour == 12)
+  }
+}
+
+test "a wrong evaluation is never applied, and doesn't block the link for good" {
+  var ana = holding(0, 20), babul = holding(2, 20)
+  var offer = ana.next_offer()
+  if edit offer is :values(batch) { batch.values[each(0, 12)] = 1 }
+  request = babul.reply_to(offer)
+  expect babul.reply_to(ana.reply_to(request)) is none
+  expect babul.ledger.size() == 18
+  expect babul.reply_to(ana.next_offer()) == :holds(20)
+}
+
+test "a message about a snapshot that we never had is ignored" {
+  var ana = holding(0, 5)
+  expect ana.reply_to(Message.holds(6)) is none and ana.link.confirmed == 0
+  expect ana.reply_to(Message.more(Request { snapshot: 6, first: 0, count: 1 })) is none
+}
