@@ -16,8 +16,9 @@ const answer_wait = 15m
 const first_retry_wait = 1h
 const longest_retry_wait = 8h
 
-// An offer waits for a pause in the landings, but not forever.
-const longest_offer_wait = 12h
+// An offer waits for a pause in the landings, but for no longer than this many pauses would take.
+// So two ends with different pauses don't give up waiting together, and both pay for an offer.
+const most_pauses_to_wait = 12
 
 pub type Link {
   limit: Limit,
@@ -104,7 +105,7 @@ pub fn Link.offer(edit self, ledger: Ledger, changed_at: Duration, now: Duration
     }
     :waiting(since) => {
       quiet_since = max(changed_at, @memory.heard_at)
-      if now < min(quiet_since + @pause, since + longest_offer_wait) { return none }
+      if now < min(quiet_since + @pause, since + @pause * most_pauses_to_wait) { return none }
       @memory.offer = :sent(now, first_retry_wait)
     }
     :sent(at, retry_wait) => {

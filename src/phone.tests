@@ -96,6 +96,17 @@ test "a stranger's text and a damaged one get no answer" {
   expect office.tick(3h).size == 1 and office.ledger.total(1) == 2.50
 }
 
+test "on a day with no pause, two phones' offers don't cross" {
+  var boat = Phone(2, [1], 160), office = Phone(1, [2], 160), texts = List<Sms>()
+  for hour in 0..=12 {
+    now = 1h * hour
+    office.keep(boat.record(hilsa, now) else panic("out of serials"), now)
+    texts += boat.tick(now) + office.tick(now)
+  }
+
+  expect texts.map(sms => sms.from) == [2]
+}
+
 test "a serial number is never used twice" {
   var phone = Phone(2, [], 160)
   phone.last_serial = 99_998
