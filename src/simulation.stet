@@ -1,0 +1,154 @@
+// Plays out a day's landings a minute at a time, until the phones have nothing more to say.
+import random
+import ./landings { Landing, PhoneCount }
+import ./network { Conditions, Fate, Network, Percent, Wait }
+import ./phone { Phone, Sms }
+import ./record { Number, PhoneId }
+import ./wire { Limit }
+
+pub const office: PhoneId = 1
+
+pub data Setup {
+  phones: PhoneCount,
+  limit: Limit,
+  conditions: Conditions,
+  battery: Percent,  // The chance that a phone dies in an hour.
+  recharge: Wait,
+  deadline: Duration,
+  seed: Int,
+}
+
+pub data Event { at: Duration, what: Happening }
+
+pub type Happening =
+  | sent(Sms, Fate)
+  | expired(Sms)
+  | recovered(PhoneId, List<Number>)
+  | died(PhoneId)
+  | recharged(PhoneId)
+
+pub data Outcome {
+  phones: List<Phone>,
+  recorded: List<Number>,
+  unrecorded: Size,  // Landings whose phone was still dead at the deadline.
+  events: List<Event>,
+  ended_at: Duration,
+  is_quiet: Bool,  // False if the deadline ended it.
+}
+
+pub data OutOfSerials { phone: PhoneId }
+
+type World {
+  setup: Setup,
+  phones: List<Phone>,
+  network: Network,
+  battery_rng: random.Rng,
+  dead_until: Map<PhoneId, Duration> = Map(),
+  on_paper: List<Landing> = [],  // Landings that wait for their phone to be on.
+  recorded: List<Number> = [],
+  events: List<Event> = [],
+  now: Duration = 0s,
+}
+
+pub fn run(setup: Setup, landings: [Landing]) -> Outcome {
+  var world = World(setup), to_come = landings
+  while world.now < setup.deadline and not (to_come.is_empty() and world.is_quiet()) {
+    landed = to_come.partition_point(landing => landing.at <= world.now)
+    world.play_minute(to_come[..landed])
+    to_come = to_come[landed..]
+  }
+
+  is_quiet = to_come.is_empty() and world.is_quiet()
+  World { phones, recorded, on_paper, events, now, .. } = take world
+  unrecorded = on_paper.size + to_come.size
+  Outcome { phones, recorded, unrecorded, events, ended_at: now, is_quiet }
+}
+
+// Whether every catch is on every phone. This goes by the ledgers, and not by what phones believe.
+pub fn Outcome.is_complete(self) -> Bool {
+  @unrecorded == 0 and @phones.all(phone => {
+    phone.ledger.size() == @recorded.size and @recorded.all(number => phone.ledger.has(number))
+  })
+}
+
+fn World.new(setup: Setup) -> World {
+  others = List<PhoneId>.filled_by(setup.phones - 1, i => office + 1 + i)
+  var phones: List<Phone> = [Phone(office, others, setup.limit)]
+  for id in others { phones.push(Phone(id, [office], setup.limit)) }
+
+  // Each kind of chance has its own stream, so that changing one doesn't reshuffle the others.
+  network = Network(setup.conditions, random.stream(setup.seed, 1))
+  World { setup, phones, network, battery_rng: random.stream(setup.seed, 2) }
+}
+
+fn World.is_quiet(self) -> Bool {
+  @on_paper.is_empty() and @network.is_empty() and @phones.all(phone => phone.is_idle())
+}
+
+fn World.is_on(self, id: PhoneId) -> Bool { not @dead_until.has(id) }
+
+fn World.note(edit self, take what: Happening) { @events.push(Event { at: @now, what }) }
+
+fn World.play_minute(edit self, landings: [Landing]) {
+  @recharge_batteries()
+  @on_paper.extend(landings)
+  for landing in replace(edit @on_paper, []) {
+    if @is_on(landing.phone) { @record(landing) } else { @on_paper.push(landing) }
+  }
+
+  @deliver_texts()
+  for id in 1..=@setup.phones {
+    if @is_on(id) { @tick(id) }
+  }
+
+  @drain_batteries()
+  @now += 1m
+}
+
+fn World.record(edit self, landing: Landing) {
+  number = @phones[landing.phone - 1].record(landing.landed, @now)
+    else fail OutOfSerials { phone: landing.phone }
+  @recorded.push(number)
+  for id in 1..=@setup.phones {
+    if @is_on(id) and not landing.missed_by.has(id) { @phones[id - 1].keep(number, @now) }
+  }
+}
+
+fn World.deliver_texts(edit self) {
+  for sms in @network.arrivals(@now, id => not @dead_until.has(id)) {
+    @send(@phones[sms.to - 1].receive(sms.from, sms.body, @now))
+  }
+
+  for sms in @network.expired(@now) { @note(:expired(sms)) }
+}
+
+fn World.tick(edit self, id: PhoneId) {
+  size_before = @phones[id - 1].ledger.size()
+  texts = @phones[id - 1].tick(@now)
+  gained = copy @phones[id - 1].ledger.numbers[size_before..]
+  if not gained.is_empty() { @note(:recovered(id, gained)) }
+  @send(texts)
+}
+
+fn World.send(edit self, texts: [Sms]) {
+  for sms in texts { @note(:sent(sms, @network.send(sms, @now))) }
+}
+
+fn World.drain_batteries(edit self) {
+  for id in 1..=@setup.phones {
+    if @battery_rng.below(100 * 60) < @setup.battery and @is_on(id) {
+      @phones[id - 1].lose_power()
+      @dead_until[id] = @now + @setup.recharge
+      @note(:died(id))
+    }
+  }
+}
+
+fn World.recharge_batteries(edit self) {
+  for id in 1..=@setup.phones {
+    if @dead_until.get(id) is some(until) and until <= @now {
+      _ = @dead_until.swap_remove(id)
+      @note(:recharged(id))
+    }
+  }
+}
