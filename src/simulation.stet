@@ -6,7 +6,7 @@ import ./phone { Phone, Sms }
 import ./record { Number, PhoneId }
 import ./wire { Limit }
 
-pub const office: PhoneId = 1
+const office_id: PhoneId = 1
 
 pub data Setup {
   phones: PhoneCount,
@@ -64,6 +64,8 @@ pub fn run(setup: Setup, landings: [Landing]) -> Outcome {
   Outcome { phones, recorded, unrecorded, events, ended_at: now, is_quiet }
 }
 
+pub fn Outcome.office(self) -> read Phone { @phones[office_id - 1] }
+
 // Whether every catch is on every phone. This goes by the ledgers, and not by what phones believe.
 pub fn Outcome.is_complete(self) -> Bool {
   @unrecorded == 0 and @phones.all(phone => {
@@ -72,9 +74,9 @@ pub fn Outcome.is_complete(self) -> Bool {
 }
 
 fn World.new(setup: Setup) -> World {
-  others = List<PhoneId>.filled_by(setup.phones - 1, i => office + 1 + i)
-  var phones: List<Phone> = [Phone(office, others, setup.limit)]
-  for id in others { phones.push(Phone(id, [office], setup.limit)) }
+  others = List<PhoneId>.filled_by(setup.phones - 1, i => office_id + 1 + i)
+  var phones: List<Phone> = [Phone(office_id, others, setup.limit)]
+  for id in others { phones.push(Phone(id, [office_id], setup.limit)) }
 
   // Each kind of chance has its own stream, so that changing one doesn't reshuffle the others.
   network = Network(setup.conditions, random.stream(setup.seed, 1))

@@ -1,0 +1,76 @@
+import ./landings { Landing }
+import ./network { Conditions }
+import ./record { Catch }
+import ./simulation { Setup }
+
+const perfect = Conditions { loss: 0, repeats: 0, max_delay: 0s }
+
+// The office misses the second of two alike catches, and phone 2 misses the office's one.
+fn small_day() -> Day {
+  ilish = Catch { fisher: 0, species: 0, weight: 2.25 }
+  rui = Catch { fisher: 1, species: 1, weight: 11.00 }
+  landings: List<Landing> = [
+    Landing { at: 6h, phone: 2, landed: ilish, missed_by: [] },
+    Landing { at: 6h, phone: 2, landed: ilish, missed_by: [1] },
+    Landing { at: 6h, phone: 1, landed: rui, missed_by: [2] },
+  ]
+
+  Day { fishers: ["Rahima", "Jamal"], species: ["ilish", "rui"], landings }
+}
+
+fn played(conditions: Conditions) -> Outcome {
+  setup = Setup {
+    phones: 2,
+    limit: 160,
+    conditions,
+    battery: 0,
+    recharge: 0s,
+    deadline: 24h,
+    seed: 1,
+  }
+
+  simulation.run(setup, small_day().landings)
+}
+
+test time_text {
+  0s        => "day 1 00:00"
+  24h - 1m  => "day 1 23:59"
+  250h + 5m => "day 11 10:05"
+}
+
+test "a summary has each recovered catch, the totals and the bill" {
+  expect summary(played(perfect), small_day(), 0.50) == """
+    Recovered catches
+    when         by phone  record    fisher  species     kg
+    day 1 07:16         1  02-00002  Rahima  ilish     2.25
+    day 1 09:32         2  01-00001  Jamal   rui      11.00
+
+    Totals on the office's phone
+    fisher     kg
+    Rahima   4.50
+    Jamal   11.00
+
+    Message costs
+    phone  texts  lost  longest  taka
+    1          2     0       82  1.00
+    2          2     0       71  1.00
+    all        4     0       82  2.00
+    Texting the whole list to each phone would take 1 text, or 0.50 taka, if none was lost.
+
+    The phones fell silent at day 1 09:34.
+    Every phone has the day's 3 catches.
+
+    """
+}
+
+test "an unfinished run says what's missing" {
+  outcome = Outcome { ..played(Conditions { ..perfect, loss: 100 }), unrecorded: 2 }
+  expect recoveries(outcome.events, small_day()) == "No catch was recovered by text.\n"
+  expect verdict(outcome) == """
+    Time ran out at day 2 00:00.
+    Phone 1 still lacks 1 catch.
+    Phone 2 still lacks 1 catch.
+    Dead batteries kept 2 catches from being recorded.
+
+    """
+}
