@@ -25,16 +25,17 @@ pub type Link {
   pause: Duration,                       // How long things have to be quiet before an offer.
   pub readonly confirmed: Snapshot = 0,  // The partner holds this snapshot of ours.
   solved: Snapshot = 0,                  // We hold this snapshot of the partner's.
+  collection: Collection = Collection(),
+  next_point: Point = 0,
   memory: Memory = Memory {},
 }
 
-// The part that a dead battery wipes.
+// The part that a dead battery wipes. Evaluations don't belong here, or a phone that often dies
+// would keep paying for them and never have enough.
 type Memory {
-  collection: Collection = Collection(),
   answer_at: Duration? = none,
   heard_at: Duration = 0s,
   offer: Offer = :not_needed,
-  next_point: Point = 0,
   last_request: Request? = none,
 }
 
@@ -55,7 +56,7 @@ pub fn Link.receive(edit self, message: Message, ledger: Ledger, now: Duration) 
   @memory.heard_at = now
   match message {
     :values(batch) => {
-      if batch.snapshot > @solved { @memory.collection.add(batch) }
+      if batch.snapshot > @solved { @collection.add(batch) }
       @memory.answer_at = now + answer_wait
     }
     :more(request) => if @should_serve(request, ledger) {
@@ -85,7 +86,7 @@ fn Link.evaluate(edit self, ledger: Ledger, request: Request) -> Batch {
   count = min(Int(request.count), sketch.evaluations_for(request.snapshot))
   numbers = ledger.numbers[..request.snapshot]
   values = List.filled_by(count, at => sketch.evaluate(numbers, request.first +% u32.wrap(at)))
-  @memory.next_point = request.first +% u32.wrap(count)
+  @next_point = request.first +% u32.wrap(count)
   Batch { snapshot: request.snapshot, first: request.first, values }
 }
 
@@ -116,12 +117,12 @@ pub fn Link.offer(edit self, ledger: Ledger, changed_at: Duration, now: Duration
 
   // A retry uses new points, so it still helps if only the answer was lost.
   count = u32(wire.values_per_text(@limit))
-  :values(@evaluate(ledger, Request { snapshot: ledger.size(), first: @memory.next_point, count }))
+  :values(@evaluate(ledger, Request { snapshot: ledger.size(), first: @next_point, count }))
 }
 
 // Answers the partner's offer, if that's due, and adds the catches that it reveals.
 pub fn Link.answer(edit self, edit ledger: Ledger, now: Duration) -> Message? {
-  spec collected = old @memory.collection
+  spec collected = old @collection
   spec before = old ledger.numbers
   claim ledger.numbers.starts_with(before)
 
@@ -134,14 +135,14 @@ pub fn Link.answer(edit self, edit ledger: Ledger, now: Duration) -> Message? {
 
   if now < try @memory.answer_at { return none }
   @memory.answer_at = none
-  snapshot = @memory.collection.snapshot
+  snapshot = @collection.snapshot
   if snapshot <= @solved { return :holds(@solved) }
 
-  theirs = sketch.solve(ledger.numbers, snapshot, @memory.collection.evaluations)
+  theirs = sketch.solve(ledger.numbers, snapshot, @collection.evaluations)
     else return @ask_for_more(ledger.size())
   ledger.add_all(theirs)
   @solved = snapshot
-  @memory.collection = Collection()
+  @collection = Collection()
 
   // If we had nothing that they lacked, there's no need for an offer of our own.
   if ledger.size() == snapshot { @confirmed = snapshot }
@@ -149,8 +150,8 @@ pub fn Link.answer(edit self, edit ledger: Ledger, now: Duration) -> Message? {
 }
 
 fn Link.ask_for_more(edit self, our_size: Size) -> Message? {
-  request = @memory.collection.request(our_size, wire.values_per_text(@limit)) else {
-    @memory.collection = Collection()  // It's spoiled. The partner's retry will start a new one.
+  request = @collection.request(our_size, wire.values_per_text(@limit)) else {
+    @collection = Collection()  // It's spoiled. The partner's retry will start a new one.
     return none
   }
 

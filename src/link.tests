@@ -68,6 +68,14 @@ test "a lost confirmation is sent again, even after a dead battery" {
   expect babul.reply_to(ana.next_offer()) == :holds(200)
 }
 
+test "evaluations that were paid for still count after both batteries die" {
+  var ana = holding(0, 200), babul = holding(15, 200)
+  expect babul.reply_to(ana.next_offer()) is some(:more(_))
+  ana.link.lose_memory()
+  babul.link.lose_memory()
+  expect babul.reply_to(ana.next_offer()) == :holds(200)
+}
+
 test "retries slow down to one in eight hours" {
   var ana = holding(0, 5), hours = List<Int>()
   for _ in 0..7 {

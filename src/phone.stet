@@ -40,7 +40,8 @@ pub fn Phone.keep(edit self, number: Number, now: Duration) {
   if @ledger.add(number) { @changed_at = now }
 }
 
-// The ledger, the serial number and what each partner has confirmed are in storage, and survive.
+// A phone forgets what it was waiting to do. The ledger, the serial number, the evaluations that
+// have arrived and what each partner has confirmed are in storage, and survive.
 pub fn Phone.lose_power(edit self) {
   for _, edit link in @links { link.lose_memory() }
 }
