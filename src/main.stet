@@ -7,6 +7,7 @@ import ./network { Conditions, Percent, Wait }
 import ./record
 import ./report
 import ./simulation { Setup }
+import ./timeline
 import ./wire { Limit }
 
 type CatchCount = Int where 0 <= it <= record.max_phones * record.max_serial
@@ -26,6 +27,7 @@ data Options {
   recharge: Wait = 1h,        // how long a dead phone stays off
   days: Days = 30,            // how many days to simulate before giving up
   seed: Int = 1,              // the same seed gives the same run
+  timeline: Bool,             // first list every text and every dead battery
 }
 
 Options is cli.Cli {
@@ -53,6 +55,11 @@ fn main() -> u8 {
   day = landings.made_up(options.catches, options.phones, options.missed, options.seed)
   outcome = simulation.run(options.setup(), day.landings) catch e {
     return io.report(2, "catches: phone {e.phone} can't record over {record.max_serial} catches")
+  }
+
+  if options.timeline {
+    for event in outcome.events { Console.print(timeline.line(event)) }
+    Console.print("")
   }
 
   Console.print(report.summary(outcome, day, options.price).trim_end())

@@ -28,6 +28,14 @@ test "the limit and the price reach the bill" with scenarios {
   })
 }
 
+test "the timeline has each text that's on the bill, and changes nothing else" with scenarios {
+  with_tool(() => {
+    output = run_command("--timeline").stdout
+    expect output.ends_with("\n\n" + run_command("").stdout) and output.contains("battery dies")
+    expect overall_costs("")[..2] == ["{output.count(" -> ")}", "{output.count("), lost")}"]
+  })
+}
+
 test "a day with no catches costs nothing" with scenarios {
   with_tool(() => {
     expect overall_costs("--catches 0") == ["0", "0", "0", "0.00"]

@@ -14,11 +14,11 @@ pub fn summary(outcome: Outcome, day: Day, price: Price) -> Text {
   ].join("\n")
 }
 
-fn time_text(time: Duration) -> Text {
+pub fn time_text(time: Duration) -> Text {
   "day {time / 24h + 1} {(time / 1h % 24).zero_pad(2)}:{(time / 1m % 60).zero_pad(2)}"
 }
 
-fn catches_text(count: Int) -> Text { count.with_noun("catch", "catches") }
+pub fn catches_text(count: Int) -> Text { count.with_noun("catch", "catches") }
 
 fn recoveries(events: [Event], day: Day) -> Text {
   var rows: List<List<Text>> = [["when", "by phone", "record", "fisher", "species", "kg"]]

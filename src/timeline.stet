@@ -1,0 +1,45 @@
+// Tells a run's story, with a line for each text and each battery.
+import ./phone { Sms }
+import ./report { catches_text, time_text }
+import ./simulation { Event, Happening }
+import ./wire
+
+pub fn line(event: Event) -> Text { "{time_text(event.at)}  {describe(event.what)}" }
+
+fn describe(what: Happening) -> Text {
+  match what {
+    :sent(sms, :carried) => describe_text(sms)
+    :sent(sms, :lost) => "{describe_text(sms)}, lost"
+    :sent(sms, :repeated) => "{describe_text(sms)}, repeated"
+    :expired(sms) => "{describe_text(sms)}, expired while the phone was off"
+    :recovered(id, numbers) => "phone {id} recovers {catches_text(numbers.size)}"
+    :died(id) => "phone {id}'s battery dies"
+    :recharged(id) => "phone {id} is back on"
+  }
+}
+
+fn describe_text(sms: Sms) -> Text {
+  meaning = match wire.decode(sms.body) else panic("a phone sent a text that can't be read") {
+    :values(batch) => "{batch.values.size.with_noun("evaluation")} of snapshot {batch.snapshot}"
+    :more(request) => "asks for {request.count} more of snapshot {request.snapshot}"
+    :holds(snapshot) => "confirms snapshot {snapshot}"
+  }
+
+  "{sms.from} -> {sms.to}: {meaning} ({sms.body.char_count()} characters)"
+}
+
+test "each kind of text is put into words, with what became of it" {
+  messages: List<wire.Message> = [
+    :values(wire.Batch { snapshot: 9, first: 0, values: [5] }),
+    :more(wire.Request { snapshot: 9, first: 1, count: 13 }),
+    :holds(9),
+  ]
+
+  texts = messages.map(message => Sms { from: 2, to: 1, body: wire.encode(message, 160)[0] })
+  expect line(Event { at: 7h, what: :sent(texts[0], :carried) })
+    == "day 1 07:00  2 -> 1: 1 evaluation of snapshot 9 (28 characters)"
+  expect describe(:sent(texts[1], :lost))
+    == "2 -> 1: asks for 13 more of snapshot 9 (23 characters), lost"
+  expect describe(:expired(texts[2]))
+    == "2 -> 1: confirms snapshot 9 (12 characters), expired while the phone was off"
+}
