@@ -4,16 +4,25 @@ pub const prime = (1 << 61) - 1
 
 pub type Element = Int where 0 <= it < prime
 
+// This uses a mask, since the processor would guess a branch wrong half of the time.
+fn lift(value: Int) -> Element {
+  require -prime <= value < prime
+
+  claim result == if value < 0 { value + prime } else { value }
+
+  value + ((value >> 63) & prime)
+}
+
 pub fn add(a: Element, b: Element) -> Element {
   claim result == (a + b) % prime
 
-  if a + b >= prime { a + b - prime } else { a + b }
+  lift(a + b - prime)
 }
 
 pub fn subtract(a: Element, b: Element) -> Element {
   claim result == (a - b + prime) % prime
 
-  if a >= b { a - b } else { a - b + prime }
+  lift(a - b)
 }
 
 pub fn multiply(a: Element, b: Element) -> Element {
@@ -22,7 +31,7 @@ pub fn multiply(a: Element, b: Element) -> Element {
   // 2^61 leaves a remainder of 1, so adding the high bits to the low ones saves a division.
   product = i128(a) * i128(b)
   folded = Int(product >> 61) + Int(product & prime)
-  if folded >= prime { folded - prime } else { folded }
+  lift(folded - prime)
 }
 
 // By Fermat's little theorem, this is a to the power of prime - 2.
