@@ -27,7 +27,7 @@ test "through lost texts and dead batteries, every phone gets the day's totals" 
   missed: Percent,
   loss: Loss,
   repeats: Percent,
-  battery: Loss,
+  battery: Percent,
   delay_minutes: u8,
   extra_room: u8,
 ) {
