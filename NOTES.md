@@ -20,3 +20,20 @@
 4. Each catch counts exactly once in its fisher's total, however often it's sent.
 5. No catch is lost or made up, whatever happens to texts and batteries.
 6. Once texts get through, every phone ends up with every catch, and then the texting stops.
+
+## Other rules
+- The limit is at least 28 characters, which holds one evaluation. However high it is, no text is
+  longer than 1,000 characters.
+- Each text sent costs one price, whatever its length, even if it's lost. A copy that the network
+  repeats is free.
+- A phone with news offers it after a quiet hour, or after 12 hours if no hour is quiet. The office
+  waits twice as long, so that it hears from the others first.
+- An unanswered offer is repeated after 1, 2 and 4 hours, and then every 8 hours, without end.
+- A phone answers 15 minutes after the last evaluations arrive, in case more are on their way.
+- Evaluations of a newer snapshot replace those of an older one, and late ones are ignored.
+- A dead battery keeps the catches, the confirmations and the evaluations that have arrived. It
+  starts the waits above again.
+- A dead phone misses the copies made at the landing. Its own landings wait on paper until it's on.
+- The network keeps a text for a dead phone for three hours. One that expires is in the timeline,
+  but isn't counted as lost on the bill.
+- If a phone would have to record more than 99,999 catches, the command stops with exit code 2.
