@@ -27,11 +27,7 @@ pub fn evaluate(numbers: [Number], point: Point) -> Element {
   claim result == value_at(numbers, point)
 
   var value: Element = 1
-  for at, number in numbers {
-    invariant value == value_at(numbers[..at], point)
-
-    value = field.multiply(value, x_of(point) - number)
-  }
+  for number in numbers { value = field.multiply(value, x_of(point) - number) }
 
   value
 }
