@@ -105,7 +105,8 @@ pub fn Link.offer(edit self, ledger: Ledger, changed_at: Duration, now: Duration
       return none
     }
     :waiting(since) => {
-      quiet_since = max(changed_at, @memory.heard_at)
+      // After a dead battery, `since` is the latest of these, and starts the pause again.
+      quiet_since = max(since, max(changed_at, @memory.heard_at))
       if now < min(quiet_since + @pause, since + @pause * most_pauses_to_wait) { return none }
       @memory.offer = :sent(now, first_retry_wait)
     }

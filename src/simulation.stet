@@ -138,12 +138,14 @@ fn World.send(edit self, texts: [Sms]) {
 
 fn World.drain_batteries(edit self) {
   for id in 1..=@setup.phones {
-    if @battery_rng.below(100 * 60) < @setup.battery and @is_on(id) {
-      @phones[id - 1].lose_power()
-      @dead_until[id] = @now + @setup.recharge
-      @note(:died(id))
-    }
+    if @battery_rng.below(100 * 60) < @setup.battery and @is_on(id) { @switch_off(id) }
   }
+}
+
+fn World.switch_off(edit self, id: PhoneId) {
+  @phones[id - 1].lose_power()
+  @dead_until[id] = @now + @setup.recharge
+  @note(:died(id))
 }
 
 fn World.recharge_batteries(edit self) {

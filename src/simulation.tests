@@ -16,6 +16,24 @@ fn Outcome.texts(self) -> List<Sms> {
   @events.filter_map(event => if event.what is :sent(sms, _) { some(sms) } else { none })
 }
 
+// Going by the events alone: a dead phone does nothing until it's back on, `recharge` later.
+fn Outcome.respects_batteries(self, recharge: Duration) -> Bool {
+  var died_at = Map<PhoneId, Duration>()
+  for event in @events {
+    is_possible = match event.what {
+      :sent(sms, _) => not died_at.has(sms.from)
+      :recovered(id, _) => not died_at.has(id)
+      :expired(sms) => died_at.has(sms.to)
+      :died(id) => died_at.put(id, event.at) is none
+      :recharged(id) => died_at.swap_remove(id) == event.at - recharge
+    }
+
+    if not is_possible { return false }
+  }
+
+  true
+}
+
 type Catches = Int where 0 <= it <= 60
 type Loss = Int where 0 <= it <= 50
 type Phones = Int where 2 <= it <= 5
@@ -38,6 +56,7 @@ test "through lost texts and dead batteries, every phone gets the day's totals" 
   outcome = run(setup, day)
 
   expect outcome.is_quiet and outcome.is_complete()
+  expect outcome.respects_batteries(setup.recharge)
   expect outcome.texts().all(sms => sms.body.char_count() <= limit)
   for fisher in 0..8 {
     expected = day
@@ -72,4 +91,77 @@ test "a landing waits on paper while its phone is dead" {
   outcome = run(setup, day_for(setup, 50, missed: 0))
   expect outcome.unrecorded > 0 and outcome.unrecorded + outcome.recorded.size == 50
   expect not outcome.is_complete()
+}
+
+test "phones still agree after batteries stay dead for long enough that texts expire" {
+  setup = Setup { ..calm, battery: 20, recharge: 5h, deadline: 24h * 60, seed: each(1..4) }
+  outcome = run(setup, day_for(setup, 50, missed: 20))
+  expect outcome.events.any(event => event.what is :expired(_))
+  expect outcome.respects_batteries(5h) and outcome.is_quiet and outcome.is_complete()
+}
+
+const by_phone_2 = Landing {
+  at: 0s,
+  phone: 2,
+  landed: record.Catch { fisher: 0, species: 0, weight: 2.50 },
+  missed_by: [],
+}
+
+// Phone 2 has a catch that the office lacks, and will offer it at 1h. A text takes a minute.
+fn with_news() -> World {
+  conditions = Conditions { ..calm.conditions, max_delay: 0s }
+  var world = World(Setup { ..calm, phones: 2, conditions })
+  world.play_minute([Landing { ..by_phone_2, missed_by: [office_id] }])
+  world
+}
+
+fn World.play_until(edit self, time: Duration) {
+  while @now < time { @play_minute([]) }
+}
+
+fn World.sending_times(self, id: PhoneId) -> List<Duration> {
+  @events.filter(event => event.what is :sent(sms, _) and sms.from == id).map(event => event.at)
+}
+
+test "a dead phone sends nothing, and starts its wait again when it's back on" {
+  var world = with_news()
+  world.play_until(30m)
+  world.switch_off(2)
+  world.play_until(12h)
+  expect world.sending_times(2) == [30m + calm.recharge + 1h]
+}
+
+test "a text for a dead phone stays in the network until the phone is back on" {
+  var world = with_news()
+  world.play_until(1h)
+  world.switch_off(office_id)
+  world.play_until(3h)
+  expect world.sending_times(2) == [1h, 2h] and not world.network.is_empty()
+
+  world.play_until(12h)
+  expect world.sending_times(office_id) == [3h + 15m] and world.is_quiet()
+}
+
+test "a dead phone misses the copy made at the landing" {
+  var world = World(calm)
+  world.switch_off(3)
+  world.play_minute([by_phone_2])
+  expect world.phones.map(phone => phone.ledger.size()) == [1, 1, 0]
+}
+
+test "a landing on paper keeps the run going, and is recorded once its phone is back on" {
+  var world = World(calm)
+  world.switch_off(2)
+  world.play_minute([by_phone_2])
+  world.play_until(calm.recharge)
+  expect world.recorded.is_empty() and not world.is_quiet()
+
+  world.play_minute([])
+  expect world.phones.map(phone => phone.ledger.size()) == [1, 1, 1] and world.on_paper.is_empty()
+}
+
+test "batteries die at the hourly rate" {
+  var world = World(Setup { ..calm, phones: 10, battery: 30, recharge: 0s })
+  world.play_until(100h)
+  expect 250 <= world.events.count(event => event.what is :died(_)) <= 350
 }
