@@ -68,6 +68,25 @@ test "a lost confirmation is sent again, even after a dead battery" {
   expect babul.reply_to(ana.next_offer()) == :holds(200)
 }
 
+test "solving a partner's snapshot doesn't confirm catches that it lacks" {
+  var ana = holding(0, 200), babul = holding(each(0, 3), each(201, 205))
+  expect babul.reply_to(ana.next_offer()) == :holds(200) and babul.link.confirmed == 0
+
+  // Nor does it stand for a later snapshot of hers, though his list is as long as that one.
+  ana.ledger.add(999)
+  expect babul.reply_to(ana.next_offer()) == :holds(201) and babul.ledger.has(999)
+}
+
+test "a confirmation covers just its snapshot, and a late one takes nothing back" {
+  var ana = holding(0, 10)
+  for snapshot in [7, 4, 7] {
+    expect ana.reply_to(Message.holds(snapshot)) is none and ana.link.confirmed == 7
+  }
+
+  expect ana.reply_to(Message.more(Request { snapshot: 7, first: 0, count: 1 })) is none
+  expect ana.next_offer() is :values(batch) and batch.snapshot == 10
+}
+
 test "evaluations that were paid for still count after both batteries die" {
   var ana = holding(0, 200), babul = holding(15, 200)
   expect babul.reply_to(ana.next_offer()) is some(:more(_))

@@ -10,6 +10,7 @@ type Step =
   | repeat(u8)
   | lose(u8)
   | lose_power(Id)
+  | exchange(cut_off: Id?)
 
 type Steps = List<Step> where it.size <= 60
 
@@ -34,6 +35,16 @@ fn World.wait(edit self, time: Duration) {
   for edit phone in @phones { @in_flight.append(phone.tick(@now)) }
 }
 
+// Single deliveries seldom get as far as a solution. This delivers all the texts that can arrive,
+// and waits for the answers.
+fn World.exchange(edit self, cut_off: Id?) {
+  for sms in replace(edit @in_flight, []) {
+    if cut_off is some(id) and sms.to == id { @in_flight.push(sms) } else { @deliver(sms) }
+  }
+
+  @wait(15m)
+}
+
 fn World.apply(edit self, step: Step) {
   match step {
     :land(at, fisher, copies) => for round in 0..4 {
@@ -43,6 +54,7 @@ fn World.apply(edit self, step: Step) {
     }
     :wait(quarter_hours) => for _ in 0..2 { @wait(15m * (1 + Int(quarter_hours))) }
     :lose_power(id) => @phones[id - 1].lose_power()
+    :exchange(cut_off) => @exchange(cut_off)
     :deliver(which) | :repeat(which) | :lose(which) => if not @in_flight.is_empty() {
       sms = @in_flight.remove(Int(which) % @in_flight.size)
       if step is :repeat(_) { @in_flight.push(sms) }
@@ -70,12 +82,13 @@ test "whatever happens first, the phones end with the right totals and fall sile
     expect world.is_sound()
   }
 
+  // A wrong belief can come true by way of the third phone, so look for one after every exchange.
   for _ in 0..4 * 48 {
-    for sms in replace(edit world.in_flight, []) { world.deliver(sms) }
-    world.wait(15m)
+    world.exchange(none)
+    expect world.is_sound()
   }
 
-  expect world.is_sound() and world.in_flight.is_empty()
+  expect world.in_flight.is_empty()
   for phone in world.phones {
     expect phone.is_idle() and phone.ledger.size() == world.landed.size
     for fisher in 1..=3 {
