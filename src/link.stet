@@ -29,6 +29,9 @@ pub type Link {
   next_point: Point = 0,
   memory: Memory = Memory {},
 }
+  // Only the partner's word or a solution changes what either end is believed to hold.
+  claim every method except [receive, answer] { @confirmed == old @confirmed }
+  claim every method except [answer] { @solved == old @solved }
 
 // The part that a dead battery wipes. Evaluations don't belong here, or a phone that often dies
 // would keep paying for them and never have enough.
@@ -52,6 +55,8 @@ pub fn Link.is_idle(self, ledger: Ledger) -> Bool {
 // Returns the reply, if one is due at once.
 pub fn Link.receive(edit self, message: Message, ledger: Ledger, now: Duration) -> Message? {
   claim if result is some(:values(batch)) { collection.is_batch_true_of(batch, ledger.numbers) }
+  claim result is none or result is some(:values(_))
+  claim @confirmed == old @confirmed or message == :holds(@confirmed)
 
   @memory.heard_at = now
   match message {
@@ -93,6 +98,7 @@ fn Link.evaluate(edit self, ledger: Ledger, request: Request) -> Batch {
 // Makes or repeats an offer, if one is due. `changed_at` is when the ledger last grew.
 pub fn Link.offer(edit self, ledger: Ledger, changed_at: Duration, now: Duration) -> Message? {
   claim if result is some(:values(batch)) { collection.is_batch_true_of(batch, ledger.numbers) }
+  claim result is none or result is some(:values(_))
 
   if @confirmed == ledger.size() {
     @memory.offer = :not_needed
@@ -134,6 +140,21 @@ pub fn Link.answer(edit self, edit ledger: Ledger, now: Duration) -> Message? {
         ledger.numbers.has(number) == (before.has(number) or theirs.has(number))
       }
 
+  // We only confirm a snapshot that we've solved, and we then have all of the solution's catches.
+  claim if result is some(:holds(held)) { held == @solved }
+  claim @solved == old @solved
+    or sketch.solve(before, @solved, collected.evaluations) is some(theirs)
+      and @solved == collected.snapshot
+      and every number in theirs { ledger.numbers.has(number) }
+
+  // Unless it says so, the partner is only believed to hold catches that were in the solution. This
+  // leaves out a solution that lists a number twice, which no phone's ledger does.
+  claim @confirmed == old @confirmed
+    or sketch.solve(before, collected.snapshot, collected.evaluations) is some(theirs)
+      and if theirs.all_distinct(number => number) {
+        every number in ledger.numbers[..@confirmed] { theirs.has(number) }
+      }
+
   if now < try @memory.answer_at { return none }
   @memory.answer_at = none
   snapshot = @collection.snapshot
@@ -147,6 +168,12 @@ pub fn Link.answer(edit self, edit ledger: Ledger, now: Duration) -> Message? {
 
   // If we had nothing that they lacked, there's no need for an offer of our own.
   if ledger.size() == snapshot { @confirmed = snapshot }
+  prove if ledger.size() == snapshot and theirs.all_distinct(number => number) {
+    every number in ledger.numbers { theirs.has(number) }
+  } by {
+    pigeonhole(theirs, number => number, ledger.numbers)
+  }
+
   :holds(snapshot)
 }
 
