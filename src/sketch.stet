@@ -17,6 +17,12 @@ pub type Evaluations = Map<Point, Element>
 // Points count down from the prime, far above every record number, so that none is ever a root.
 fn x_of(point: Point) -> Element { field.prime - 1 - Int(point) }
 
+// A spare would check nothing if it fell on another point's x, or on a root.
+pub proof fn points_are_apart(point: Point, other: Point, number: Number) {
+  claim if point != other { x_of(point) != x_of(other) }
+  claim x_of(point) != number
+}
+
 // The value of a list's polynomial at a point.
 pub spec fn value_at(numbers: [Number], point: Point) -> Int {
   last = numbers.last() else return 1
@@ -40,8 +46,21 @@ pub fn evaluations_for(differences: Size) -> Int { differences + 1 + spare_count
 pub fn solve(ours: [Number], their_size: Size, evaluations: Evaluations) -> List<Number>? {
   claim if result is some(theirs) {
     theirs.size == their_size
-      and evaluations.size > spare_count
+      and evaluations.size > 2
       and every point, value in evaluations { value_at(theirs, point) == value }
+  }
+
+  // The answer is the only one that was tried, and it was found without seeing the last two
+  // evaluations. These claims say 2, and not `spare_count`, so that lowering that breaks them.
+  claim propose.calls.size <= 1
+  claim if result is some(theirs) { last propose returned some(proposed) and proposed == theirs }
+  claim before propose(known, size, seen) {
+    (known.is_empty() or known == ours)
+      and size == their_size
+      and seen.size + 2 <= evaluations.size
+      and every at, pair in seen {
+        pair == (evaluations.entry_list()[at].key, evaluations.entry_list()[at].value)
+      }
   }
 
   if evaluations.size <= spare_count { return none }
