@@ -15,7 +15,7 @@ pub type Ledger {
   }
   claim every fisher: Fisher { (@totals.get(fisher) else 0) == weight_of(fisher, @numbers) }
 
-spec fn weight_of(fisher: Fisher, numbers: [Number]) -> Int {
+pub spec fn weight_of(fisher: Fisher, numbers: [Number]) -> Int {
   numbers.sum(number => {
     landed = Record.of(number).landed
     if landed.fisher == fisher { landed.weight.units } else { 0 }

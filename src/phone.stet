@@ -4,7 +4,7 @@
 // arrives, calls `tick` every minute or so, and sends the texts that it returns.
 import ./ledger { Ledger }
 import ./link { Link }
-import ./record { Catch, Number, PhoneId, Record, Serial }
+import ./record { Catch, Fisher, Number, PhoneId, Record, Serial }
 import ./wire { Limit, Message }
 
 pub data Sms { from: PhoneId, to: PhoneId, body: Text }
@@ -16,27 +16,66 @@ pub type Phone {
   last_serial: Serial = 0,
   changed_at: Duration = 0s,
   links: Map<PhoneId, Link>,
+  issued: ProofOnly<List<Number>> = proof_only([]),  // Every number that `record` has returned.
 }
   // A catch is never dropped or moved, so a snapshot always means the same catches.
   claim every method { @ledger.numbers.starts_with(old @ledger.numbers) }
+  claim every method { @id == old @id and @limit == old @limit }
+  // Nothing, not even a dead battery, frees a serial number to be used again.
+  claim every method { @issued.starts_with(old @issued) }
+  claim @issued.size == @last_serial
+  claim every number in @issued { Record.of(number).serial <= @last_serial }
 
 pub fn Phone.new(id: PhoneId, partners: [PhoneId], limit: Limit) -> Phone {
+  claim result.id == id and result.limit == limit and result.ledger.numbers.is_empty()
+
   // The lower number waits longer. That keeps two offers from crossing, and lets the office hear
   // from everyone before it passes the news on.
   links = Map.of(partners, partner => (partner, Link(limit, if id < partner { 2h } else { 1h })))
   Phone { id, limit, links }
 }
 
+spec fn Phone.has_no_forged_number(self) -> Bool {
+  every number in @ledger.numbers { Record.of(number).phone != @id or @issued.has(number) }
+}
+
 // Records a catch that was landed here. Returns none if the serial numbers have run out.
 pub fn Phone.record(edit self, landed: Catch, now: Duration) -> Number? {
+  claim (result is none) == (old @issued.size >= 99_999)
+  claim if result is none { @ledger.numbers == old @ledger.numbers }
+
+  // No earlier landing has this number, on this phone or on one with another id.
+  claim if result is some(number) {
+    not (old @issued).has(number)
+      and @issued == old @issued + [number]
+      and Record.of(number).phone == @id
+      and Record.of(number).landed == landed
+  }
+
+  // So the catch counts, however like an earlier one it is. That takes for granted that nobody else
+  // has made up a number with this phone's id.
+  claim if result is not none and (old self).has_no_forged_number() {
+    every fisher: Fisher {
+      ledger.weight_of(fisher, @ledger.numbers) - ledger.weight_of(fisher, old @ledger.numbers)
+        == if fisher == landed.fisher { landed.weight.units } else { 0 }
+    }
+  }
+
   @last_serial = try Serial.of(@last_serial + 1)
-  number = Record { phone: @id, serial: @last_serial, landed }.number()
+  entry = Record { phone: @id, serial: @last_serial, landed }
+  number = entry.number()
+  proof record.number_reads_back(entry)
+  @issued = proof_only(@issued + [number])
   @keep(number, now)
   number
 }
 
 // Keeps a catch that arrived without a text, as a copy made at the landing does.
 pub fn Phone.keep(edit self, number: Number, now: Duration) {
+  claim every other: Number {
+    @ledger.numbers.has(other) == (other == number or (old @ledger.numbers).has(other))
+  }
+
   if @ledger.add(number) { @changed_at = now }
 }
 
