@@ -34,9 +34,53 @@ pub fn values_per_text(limit: Limit) -> Size {
   (min(limit, longest_useful_text) * 3 / 4 - batch_overhead_bytes) / 8
 }
 
+// The format, as the writers and the readers are proved to follow it.
+spec fn bytes_of(message: Message) -> List<u8> {
+  match message {
+    :values(batch) => batch_bytes(batch.snapshot, batch.first, batch.values)
+    :more(request) => ['M']
+      + big_endian_bytes(request.snapshot, 4)
+      + big_endian_bytes(Int(request.first), 4)
+      + big_endian_bytes(Int(request.count), 4)
+    :holds(snapshot) => ['H'] + big_endian_bytes(snapshot, 4)
+  }
+}
+
+spec fn batch_bytes(snapshot: Snapshot, first: Point, values: [Element]) -> List<u8> {
+  ['V'] + big_endian_bytes(snapshot, 4) + big_endian_bytes(Int(first), 4) + values_bytes(values)
+}
+
+spec fn values_bytes(values: [Element]) -> List<u8> {
+  values.flat_map(value => big_endian_bytes(value, 8))
+}
+
+// Whether the text is these bytes and their checksum, in base64.
+spec fn carries(text: Str, bytes: [u8]) -> Bool {
+  codec.base64_decoded_strict(text, base64)
+    == some(bytes + big_endian_bytes(Int(crc.crc32_of(0, bytes)), 4))
+}
+
+// Whether `part` is the batch's values from `start` on, as many as fit, each at its own point.
+pub spec fn is_part_of(part: Batch, batch: Batch, start: Int, room: Int) -> Bool {
+  0 <= start < batch.values.size
+    and room > 0
+    and part.snapshot == batch.snapshot
+    and part.first == batch.first +% u32.wrap(start)
+    and part.values == batch.values[start..min(start + room, batch.values.size)]
+}
+
 // A long batch is split into texts that each make sense alone, since any of them may be lost.
 pub fn encode(message: Message, limit: Limit) -> List<Text> {
-  claim every text in result { text.size <= limit }
+  spec room = values_per_text(limit)
+  claim every text in result { text.size <= limit and text.size <= 1000 }
+
+  // Every text reads back as it was meant, and none of a batch is left out.
+  claim if message is not :values(_) { result.size == 1 and decode(result[0]) == message }
+  claim if message is :values(batch) {
+    result.size * room >= batch.values.size and every at, text in result {
+      decode(text) is some(:values(part)) and is_part_of(part, batch, at * room, room)
+    }
+  }
 
   match message {
     :values(batch) => encode_batch(batch, limit)
@@ -44,30 +88,54 @@ pub fn encode(message: Message, limit: Limit) -> List<Text> {
       var bytes = header('M', request.snapshot)
       bytes.put_be32(request.first)
       bytes.put_be32(request.count)
+      prove bytes == bytes_of(message)
       [seal(bytes)]
     }
-    :holds(snapshot) => [seal(header('H', snapshot))]
+    :holds(snapshot) => {
+      prove header('H', snapshot) == bytes_of(message)
+      [seal(header('H', snapshot))]
+    }
   }
 }
 
 fn encode_batch(batch: Batch, limit: Limit) -> List<Text> {
-  claim every text in result { text.size <= limit }
-
-  var texts = List<Text>(), first = batch.first
-  for values in batch.values.chunks(values_per_text(limit)) {
-    var bytes = header('V', batch.snapshot)
-    bytes.put_be32(first)
-    for at, value in values {
-      invariant bytes.size == 9 + 8 * at
-
-      bytes.put_be64(u64(value))
-    }
-
-    texts.push(seal(bytes))
-    first = first +% u32(values.size)
+  spec room = values_per_text(limit)
+  claim every text in result { text.size <= limit and text.size <= 1000 }
+  claim result.size * room >= batch.values.size
+  claim every at, text in result {
+    decode(text) is some(:values(part)) and is_part_of(part, batch, at * room, room)
   }
 
-  texts
+  split(batch, values_per_text(limit)).map(part => encode_part(part))
+}
+
+fn split(batch: Batch, room: Size) -> List<Batch> {
+  require room > 0
+
+  claim result.size * room >= batch.values.size
+  claim every at, part in result { is_part_of(part, batch, at * room, room) }
+
+  List.filled_by(batch.values.size.ceil_div(room), at => {
+    start = at * room
+    values = batch.values[start..].first_items(room)
+    Batch { snapshot: batch.snapshot, first: batch.first +% u32.wrap(start), values }
+  })
+}
+
+fn encode_part(part: Batch) -> Text {
+  claim result.size * 3 <= (batch_overhead_bytes + 8 * part.values.size) * 4 + 2
+  claim carries(result, bytes_of(:values(part)))
+
+  var bytes = header('V', part.snapshot)
+  bytes.put_be32(part.first)
+  for at, value in part.values {
+    invariant bytes.size == 9 + 8 * at
+    invariant bytes == batch_bytes(part.snapshot, part.first, part.values[..at])
+
+    bytes.put_be64(u64(value))
+  }
+
+  seal(bytes)
 }
 
 fn header(kind: u8, snapshot: Snapshot) -> List<u8> {
@@ -77,14 +145,27 @@ fn header(kind: u8, snapshot: Snapshot) -> List<u8> {
 }
 
 fn seal(take bytes: List<u8>) -> Text {
+  claim carries(result, old bytes)
+  claim result.size * 3 <= (old bytes.size + checksum_bytes) * 4 + 2
+
   bytes.put_be32(crc.crc32(0, bytes))
   codec.base64_with(bytes, base64)
 }
 
 // Returns none for a damaged text, or one that isn't ours.
 pub fn decode(text: Str) -> Message? {
+  claim never panics
+  claim terminates
+  claim every message: Message {
+    if carries(text, bytes_of(message)) { result == message }
+  }
+
   bytes = try codec.from_base64_exact(text, base64)
   end = try Size.of(bytes.size - checksum_bytes)
+  prove every message: Message {
+    if carries(text, bytes_of(message)) { bytes[..end] == bytes_of(message) }
+  }
+
   if bytes.be32(end) != crc.crc32(0, bytes[..end]) { return none }
 
   var fields = cursor.new(bytes[..end])
@@ -93,16 +174,39 @@ pub fn decode(text: Str) -> Message? {
 }
 
 fn read_message(edit fields: cursor.Cursor) -> Message? {
+  claim every message: Message {
+    if old fields.rest == bytes_of(message) {
+      succeeds and result == message and fields.rest.is_empty()
+    }
+  }
+
   kind = fields.u8()
   snapshot = Int(fields.be32())
   match kind {
-    'V' => {
-      var batch = Batch { snapshot, first: fields.be32(), values: [] }
-      while not fields.is_at_end() { batch.values.push(try Element.of(fields.be64())) }
-      :values(batch)
-    }
+    'V' => :values(Batch { snapshot, first: fields.be32(), values: try read_values(edit fields) })
     'M' => :more(Request { snapshot, first: fields.be32(), count: fields.be32() })
     'H' => :holds(snapshot)
     else => none
   }
+}
+
+fn read_values(edit fields: cursor.Cursor) -> List<Element>? {
+  claim every sent: List<Element> {
+    if old fields.rest == values_bytes(sent) {
+      succeeds and result == sent and fields.rest.is_empty()
+    }
+  }
+
+  var values = List<Element>()
+  while not fields.is_at_end() {
+    invariant every sent: List<Element> {
+      if old fields.rest == values_bytes(sent) {
+        sent.starts_with(values) and fields.rest == values_bytes(sent[values.size..])
+      }
+    }
+
+    values.push(try Element.of(fields.be64()))
+  }
+
+  values
 }

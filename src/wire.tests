@@ -5,6 +5,15 @@ test values_per_text {
   Int.max_value() => 92
 }
 
+// These were worked out with another language's base64 and CRC-32.
+test "each kind of message is spelled as other phones expect" {
+  expect encode(:values(Batch { snapshot: 9, first: 2, values: [5, field.prime - 1] }), 28)
+    == ["VgAAAAkAAAACAAAAAAAAAAX9xWzd", "VgAAAAkAAAADH/////////4qZZmT"]
+  expect encode(:more(Request { snapshot: 9, first: 2, count: 13 }), 28)
+    == ["TQAAAAkAAAACAAAADV0HLtE"]
+  expect encode(:holds(9), 28) == ["SAAAAAnXfVwx"]
+}
+
 test "a request and a confirmation each read back from one text" (request: Request, limit: Limit) {
   message = each(Message.more(request), Message.holds(request.snapshot))
   expect encode(message, limit).map(text => decode(text)) == [some(message)]
