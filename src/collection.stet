@@ -12,7 +12,7 @@ pub type Collection {
 pub fn Collection.new() -> Collection { Collection {} }
 
 // These say that evaluations are what a phone with this ledger would send for the snapshot.
-spec fn Collection.is_true_of(self, ledger: [Number]) -> Bool {
+pub spec fn Collection.is_true_of(self, ledger: [Number]) -> Bool {
   @snapshot <= ledger.size
     and every point, value in @evaluations { value == sketch.value_at(ledger[..@snapshot], point) }
 }
@@ -23,10 +23,34 @@ pub spec fn is_batch_true_of(batch: Batch, ledger: [Number]) -> Bool {
   }
 }
 
+// A text may arrive, or be solved, long after its sender's ledger has grown.
+pub proof fn batch_stays_true(batch: Batch, ledger: [Number], later: [Number]) {
+  about is_batch_true_of(batch, ledger), is_batch_true_of(batch, later)
+  claim if is_batch_true_of(batch, ledger) and later.starts_with(ledger) {
+    is_batch_true_of(batch, later)
+  }
+}
+
+pub proof fn Collection.stays_true(self, ledger: [Number], later: [Number]) {
+  claim if @is_true_of(ledger) and later.starts_with(ledger) { @is_true_of(later) }
+}
+
+// Whether each of the batch's values is here, under its own snapshot and point. A batch that's long
+// enough to use a point twice is let off.
+pub spec fn Collection.has(self, batch: Batch) -> Bool {
+  @snapshot == batch.snapshot
+    and if batch.values.size <= 1 << 32 {
+      every at, value in batch.values { @evaluations.get(batch.first +% u32.wrap(at)) == value }
+    }
+}
+
 // A newer snapshot replaces what was collected, and an older one is ignored.
 pub fn Collection.add(edit self, batch: Batch) {
   claim @snapshot == max(old @snapshot, batch.snapshot)
-  claim if batch.snapshot < old @snapshot { identical(self, old self) }
+  claim if batch.snapshot < old @snapshot { identical(self, old self) } else { @has(batch) }
+  claim if batch.snapshot == old @snapshot {
+    every point, _ in old @evaluations { @evaluations.has(point) }
+  }
 
   // Whichever snapshots the batches come from, what's collected describes a single one.
   claim every ledger: List<Number> {

@@ -25,13 +25,18 @@ pub type Link {
   pause: Duration,                       // How long things have to be quiet before an offer.
   pub readonly confirmed: Snapshot = 0,  // The partner holds this snapshot of ours.
   solved: Snapshot = 0,                  // We hold this snapshot of the partner's.
-  collection: Collection = Collection(),
+  pub readonly collection: Collection = Collection(),
   next_point: Point = 0,
   memory: Memory = Memory {},
 }
   // Only the partner's word or a solution changes what either end is believed to hold.
   claim every method except [receive, answer] { @confirmed == old @confirmed }
   claim every method except [answer] { @solved == old @solved }
+  // Evaluations only come in by `receive`. Other methods keep them as they are, or drop them all.
+  claim every method except [receive] {
+    identical(@collection, old @collection)
+      or @collection.snapshot == 0 and @collection.evaluations.is_empty()
+  }
 
 // The part that a dead battery wipes. Evaluations don't belong here, or a phone that often dies
 // would keep paying for them and never have enough.
@@ -52,11 +57,31 @@ pub fn Link.is_idle(self, ledger: Ledger) -> Bool {
   @confirmed == ledger.size() and @memory.answer_at is none
 }
 
+// Whether any evaluations in the message are those of the snapshot of `numbers` that it names.
+pub spec fn is_true_of(message: Message, numbers: [Number]) -> Bool {
+  if message is :values(batch) { collection.is_batch_true_of(batch, numbers) } else { true }
+}
+
 // Returns the reply, if one is due at once.
 pub fn Link.receive(edit self, message: Message, ledger: Ledger, now: Duration) -> Message? {
   claim if result is some(:values(batch)) { collection.is_batch_true_of(batch, ledger.numbers) }
   claim result is none or result is some(:values(_))
   claim @confirmed == old @confirmed or message == :holds(@confirmed)
+
+  // A batch that's still of use is collected as it came, and nothing else is.
+  claim if message is :values(batch)
+      and batch.snapshot > @solved
+      and batch.snapshot >= old @collection.snapshot {
+    @collection.has(batch)
+  } else {
+    identical(@collection, old @collection)
+  }
+
+  claim every theirs: List<Number> {
+    if (old @collection).is_true_of(theirs) and is_true_of(message, theirs) {
+      @collection.is_true_of(theirs)
+    }
+  }
 
   @memory.heard_at = now
   match message {

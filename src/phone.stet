@@ -25,9 +25,28 @@ pub type Phone {
   claim every method { @issued.starts_with(old @issued) }
   claim @issued.size == @last_serial
   claim every number in @issued { Record.of(number).serial <= @last_serial }
+  // What's collected from a partner describes one snapshot of its ledger. `receive` says the same.
+  claim every method except [receive] {
+    every partner: PhoneId {
+      every theirs: List<Number> {
+        if (old self).has_one_snapshot(partner, theirs) { @has_one_snapshot(partner, theirs) }
+      }
+    }
+  }
+
+// Whether all the evaluations collected from this partner are of a single snapshot of `theirs`.
+spec fn Phone.has_one_snapshot(self, partner: PhoneId, theirs: [Number]) -> Bool {
+  if @links.get(partner) is some(link) { link.collection.is_true_of(theirs) } else { true }
+}
+
+// Whether the text can be read, and any evaluations in it are true of the snapshot that it names.
+spec fn is_text_true_of(body: Str, numbers: [Number]) -> Bool {
+  wire.decode(body) is some(message) and link.is_true_of(message, numbers)
+}
 
 pub fn Phone.new(id: PhoneId, partners: [PhoneId], limit: Limit) -> Phone {
   claim result.id == id and result.limit == limit and result.ledger.numbers.is_empty()
+  claim every partner: PhoneId { result.has_one_snapshot(partner, []) }
 
   // The lower number waits longer. That keeps two offers from crossing, and lets the office hear
   // from everyone before it passes the news on.
@@ -91,7 +110,22 @@ pub fn Phone.is_idle(self) -> Bool { @links.all((_, link) => link.is_idle(@ledge
 // A damaged text, or one from a stranger, is ignored.
 pub fn Phone.receive(edit self, from: PhoneId, body: Str, now: Duration) -> List<Sms> {
   claim every sms in result { sms.body.size <= @limit }
+  claim every sms in result {
+    sms.from == @id and is_text_true_of(sms.body, @ledger.numbers)
+  }
+
   claim @ledger.numbers == old @ledger.numbers
+
+  // However late or often a partner's text comes, it's never mixed with another snapshot's
+  // evaluations, or with another partner's.
+  claim every partner: PhoneId {
+    every theirs: List<Number> {
+      if (old self).has_one_snapshot(partner, theirs)
+          and (partner != from or wire.decode(body) is none or is_text_true_of(body, theirs)) {
+        @has_one_snapshot(partner, theirs)
+      }
+    }
+  }
 
   message = wire.decode(body) else return []
   edit link = @links.get(from) else return []
@@ -102,6 +136,10 @@ pub fn Phone.receive(edit self, from: PhoneId, body: Str, now: Duration) -> List
 // Does whatever has come due.
 pub fn Phone.tick(edit self, now: Duration) -> List<Sms> {
   claim every sms in result { sms.body.size <= @limit }
+  claim every sms in result {
+    sms.from == @id and is_text_true_of(sms.body, @ledger.numbers)
+  }
+
   claim never uses Ledger.add except [Link.answer]
 
   var texts = List<Sms>()
@@ -116,7 +154,13 @@ pub fn Phone.tick(edit self, now: Duration) -> List<Sms> {
 }
 
 fn texts_for(message: Message?, from: PhoneId, to: PhoneId, limit: Limit) -> List<Sms> {
-  claim every sms in result { sms.body.size <= limit }
+  claim every sms in result { sms.body.size <= limit and sms.from == from and sms.to == to }
+  claim if message is none { result.is_empty() }
+  claim every numbers: List<Number> {
+    if message is some(whole) and link.is_true_of(whole, numbers) {
+      every sms in result { is_text_true_of(sms.body, numbers) }
+    }
+  }
 
   wire.encode(message else return [], limit).map(body => Sms { from, to, body })
 }
