@@ -51,6 +51,11 @@ fn Options.setup(self) -> Setup {
 }
 
 fn main() -> u8 {
+  // No text reaches the network that's longer than the limit on the command line.
+  claim before network.Network.send(_, sms, _) {
+    any cli.read<Options>(_, _, _, _, _) returned given { sms.body.size <= given.limit }
+  }
+
   options = cli.read<Options>("catches") catch e { return cli.report(e) }
   day = landings.made_up(options.catches, options.phones, options.missed, options.seed)
   outcome = simulation.run(options.setup(), day.landings) catch e {

@@ -49,8 +49,11 @@ type World {
   events: List<Event> = [],
   now: Duration = 0s,
 }
+  claim every phone in @phones { phone.limit == @setup.limit }
 
 pub fn run(setup: Setup, landings: [Landing]) -> Outcome {
+  claim before Network.send(_, sms, _) { sms.body.size <= setup.limit }
+
   var world = World(setup), to_come = landings
   while world.now < setup.deadline and not (to_come.is_empty() and world.is_quiet()) {
     landed = to_come.partition_point(landing => landing.at <= world.now)
