@@ -105,6 +105,41 @@ test "retries slow down to one in eight hours" {
   expect hours == [1, 2, 4, 8, 16, 24, 32]
 }
 
+test "an answer comes 15 minutes after the last evaluations" {
+  var ana = holding(0, 5), babul = End {}
+  offer = ana.next_offer()
+  for now in [0s, 10m] { expect babul.link.receive(offer, babul.ledger, now) is none }
+  expect babul.link.answer(edit babul.ledger, 24m) is none and not babul.link.is_idle(babul.ledger)
+  expect babul.link.answer(edit babul.ledger, 25m) == :holds(5)
+}
+
+test "a dead battery forgets that an answer was due, until the partner tries again" {
+  var ana = holding(0, 5), babul = End {}
+  expect babul.link.receive(ana.next_offer(), babul.ledger, 0s) is none
+  babul.link.lose_memory()
+  expect babul.link.answer(edit babul.ledger, 1h) is none
+  expect babul.reply_to(ana.next_offer()) == :holds(5)
+}
+
+test "word from the partner puts the next offer an hour away, however slow the retries were" {
+  var ana = holding(0, 5)
+  for _ in 0..4 { _ = ana.next_offer() }
+  heard_at = ana.now + 30m
+  message = each(Message.holds(3), Message.more(Request { snapshot: 5, first: 0, count: 1 }))
+  _ = ana.link.receive(message, ana.ledger, heard_at)
+  ana.now = heard_at
+  _ = ana.next_offer()
+  expect ana.now == heard_at + 1h
+}
+
+test "an hour with a text from the partner isn't a quiet one" {
+  var ana = holding(0, 5), babul = holding(0, 9)
+  expect ana.link.offer(ana.ledger, 0s, 0s) is none
+  expect ana.link.receive(babul.next_offer(), ana.ledger, 50m) is none
+  expect ana.link.offer(ana.ledger, 0s, 109m) is none
+  expect ana.link.offer(ana.ledger, 0s, 110m) is not none
+}
+
 test "landings that never pause hold an offer back for twelve hours at most" {
   var ana = holding(0, 5)
   for hour in 0..=12 {

@@ -17,6 +17,16 @@ test "texts are lost, repeated and reordered, and each arrives as often as its f
   expect not arrived.is_sorted() and arrived.sorted() == expected and network.is_empty()
 }
 
+test "delays are spread evenly up to the longest" {
+  var network = Network(Conditions { loss: 0, repeats: 0, max_delay: 40m }, random.new(1))
+  for n in 0..1000 { _ = network.send(numbered(n), 1h) }
+  for quarter in 1..=4 {
+    expect 200 <= network.arrivals(1h + 10m * quarter, _ => true).size <= 300
+  }
+
+  expect network.is_empty()
+}
+
 test "a text waits three hours for a phone that's off" {
   var network = Network(Conditions { loss: 0, repeats: 0, max_delay: 0s }, random.new(1))
   expect network.send(numbered(1), 0s) == :carried and network.send(numbered(2), 1h) == :carried

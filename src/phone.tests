@@ -120,6 +120,14 @@ test "on a day with no pause, two phones' offers don't cross" {
   expect texts.map(sms => sms.from) == [2]
 }
 
+test "a second copy of a catch doesn't count, or hold an offer back" {
+  var phone = Phone(2, [1], 160)
+  number = phone.record(hilsa, 0s) else panic("out of serials")
+  expect phone.tick(0s).is_empty()
+  phone.keep(number, 59m)
+  expect phone.ledger.total(1) == 2.50 and phone.tick(1h).size == 1
+}
+
 test "a serial number is never used twice" {
   var phone = Phone(2, [], 160)
   phone.last_serial = 99_998
