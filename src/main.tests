@@ -28,6 +28,26 @@ test "the limit and the price reach the bill" with scenarios {
   })
 }
 
+test "each option reaches the simulation" with scenarios {
+  setup = Setup {
+    phones: 3,
+    limit: 70,
+    conditions: Conditions { loss: 40, repeats: 30, max_delay: 45m },
+    battery: 15,
+    recharge: 4h,
+    deadline: 48h,
+    seed: 7,
+  }
+
+  day = landings.made_up(60, phones: 3, missed: 25, seed: 7)
+  story = simulation.run(setup, day.landings).events.map(event => timeline.line(event))
+  with_tool(() => {
+    arguments = "--phones 3 --limit 70 --loss 40 --repeats 30 --delay 45m --battery 15"
+      + " --recharge 4h --days 2 --seed 7 --catches 60 --missed 25 --timeline"
+    expect run_command(arguments).stdout.starts_with(story.join("\n") + "\n\n")
+  })
+}
+
 test "the timeline has each text that's on the bill, and changes nothing else" with scenarios {
   with_tool(() => {
     output = run_command("--timeline").stdout

@@ -1,4 +1,4 @@
-import ./landings { Landing }
+import ./landings { Landing, PhoneCount }
 import ./network { Conditions }
 import ./record { Catch }
 import ./simulation { Setup }
@@ -18,16 +18,8 @@ fn small_day() -> Day {
   Day { fishers: ["Rahima", "Jamal"], species: ["ilish", "rui"], landings }
 }
 
-fn played(conditions: Conditions) -> Outcome {
-  setup = Setup {
-    phones: 2,
-    limit: 160,
-    conditions,
-    battery: 0,
-    recharge: 0s,
-    deadline: 24h,
-    seed: 1,
-  }
+fn played(conditions: Conditions, phones: PhoneCount = 2) -> Outcome {
+  setup = Setup { phones, limit: 160, conditions, battery: 0, recharge: 0s, deadline: 24h, seed: 1 }
 
   simulation.run(setup, small_day().landings)
 }
@@ -73,4 +65,13 @@ test "an unfinished run says what's missing" {
     Dead batteries kept 2 catches from being recorded.
 
     """
+}
+
+test "when the phones disagree, the totals are the office's" {
+  expect totals(played(Conditions { ..perfect, loss: 100 }), small_day())
+    .ends_with("Rahima   2.25\nJamal   11.00\n")
+}
+
+test "whole lists are priced for every link" {
+  expect costs(played(perfect, phones: 4), 0.50).contains("would take 3 texts, or 1.50 taka")
 }

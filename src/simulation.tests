@@ -165,3 +165,26 @@ test "batteries die at the hourly rate" {
   world.play_until(100h)
   expect 250 <= world.events.count(event => event.what is :died(_)) <= 350
 }
+
+test "a run isn't complete if a phone has a made-up catch, even in place of a real one" {
+  var outcome = run(calm, [by_phone_2])
+  expect outcome.is_complete()
+
+  for edit phone in outcome.phones { phone.keep(7, outcome.ended_at) }
+  expect not outcome.is_complete()
+
+  outcome.recorded.push(8)
+  expect not outcome.is_complete()
+}
+
+test "a run isn't complete if the deadline comes before a landing" {
+  outcome = run(Setup { ..calm, deadline: 1h }, [Landing { ..by_phone_2, at: 2h }])
+  expect outcome.unrecorded == 1 and not outcome.is_complete() and not outcome.is_quiet
+}
+
+test "a text that's still on its way keeps the run going" {
+  var world = World(calm)
+  expect world.is_quiet()
+  world.send([Sms { from: 2, to: office_id, body: "late" }])
+  expect not world.is_quiet()
+}

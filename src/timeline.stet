@@ -40,6 +40,8 @@ test "each kind of text is put into words, with what became of it" {
     == "day 1 07:00  2 -> 1: 1 evaluation of snapshot 9 (28 characters)"
   expect describe(:sent(texts[1], :lost))
     == "2 -> 1: asks for 13 more of snapshot 9 (23 characters), lost"
+  expect describe(:sent(texts[2], :repeated))
+    == "2 -> 1: confirms snapshot 9 (12 characters), repeated"
   expect describe(:expired(texts[2]))
     == "2 -> 1: confirms snapshot 9 (12 characters), expired while the phone was off"
 }
