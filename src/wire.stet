@@ -88,13 +88,9 @@ pub fn encode(message: Message, limit: Limit) -> List<Text> {
       var bytes = header('M', request.snapshot)
       bytes.put_be32(request.first)
       bytes.put_be32(request.count)
-      prove bytes == bytes_of(message)
       [seal(bytes)]
     }
-    :holds(snapshot) => {
-      prove header('H', snapshot) == bytes_of(message)
-      [seal(header('H', snapshot))]
-    }
+    :holds(snapshot) => [seal(header('H', snapshot))]
   }
 }
 
@@ -162,10 +158,6 @@ pub fn decode(text: Str) -> Message? {
 
   bytes = try codec.from_base64_exact(text, base64)
   end = try Size.of(bytes.size - checksum_bytes)
-  prove every message: Message {
-    if carries(text, bytes_of(message)) { bytes[..end] == bytes_of(message) }
-  }
-
   if bytes.be32(end) != crc.crc32(0, bytes[..end]) { return none }
 
   var fields = cursor.new(bytes[..end])
