@@ -116,6 +116,11 @@ pub fn Phone.receive(edit self, from: PhoneId, body: Str, now: Duration) -> List
 
   claim @ledger.numbers == old @ledger.numbers
 
+  // A partner's text that can be read is never passed over.
+  claim if wire.decode(body) is some(sent) and (old @links).has(from) {
+    Link.receive(message: sent) called
+  }
+
   // However late or often a partner's text comes, it's never mixed with another snapshot's
   // evaluations, or with another partner's.
   claim every partner: PhoneId {
