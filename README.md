@@ -58,17 +58,31 @@ rules. src/sketch.stet solves, src/wire.stet writes the texts and src/simulation
 
 These are the rules in NOTES.md. A proof covers the calls that return.
 
-1. **The limit.** Proved: no text that a phone sends is longer than its limit.
-2. **Snapshots.** Proved: a phone's evaluations are those of the snapshot that it names, and
-   collecting such evaluations in any order leaves those of a single snapshot. Only tested: that a
-   text reads back as it was written, and is collected with the others from its sender.
+1. **The limit.** Proved: no text that reaches the network is longer than `--limit`, and none is
+   written with over 1,000 characters.
+2. **Snapshots.** Proved: every text reads back as it was written, and each text of a split batch
+   has the batch's snapshot and its own points. The evaluations in a text that a phone sends are
+   those of the snapshot that it names. However late or often such texts arrive, what's collected
+   from each partner belongs to a single snapshot. Only tested: that the simulated network hands a
+   text over unchanged, to the right phone and under its sender's number.
 3. **Spare checks.** Every solution is checked at run time. Proved: texts change a list only by a
-   solution that matches every evaluation collected. Only tested: that two of those are kept out
-   of the solving, and that enough evaluations give the right solution.
+   solution that matches every evaluation collected, and that was found without seeing two of them.
+   Only tested: that enough evaluations give a solution, and that it's the right one.
 4. **Totals.** Proved: no record number is in a list twice, a number reads back as its catch, and a
-   fisher's total is the sum of their listed catches. Printing them is only tested.
-5. **Nothing lost or made up.** Proved: a phone never drops a catch. That none is made up is only
-   tested, and rests on chance: a wrong solution would have to match two 61-bit spares. A checksum
-   turns away damaged texts, but nothing stops a forged one.
-6. **Agreement, and then silence.** Only tested, on generated runs in which several phones act at
-   once, batteries die, and texts are lost, repeated and reordered. The bill is only tested too.
+   fisher's total is the sum of their listed catches. Each of a phone's first 99,999 landings gets
+   a new number with that phone's id in it. So it adds its weight to its fisher's total, however
+   like an earlier catch it is, unless the phone was handed a made-up number with its own id. Only
+   tested: that the simulation gives each phone its own id, and printing the totals.
+5. **Nothing lost or made up.** Proved: a phone never drops a catch, and no text can crash the code
+   that decodes it. That no catch is made up is only tested, and rests on chance: a wrong solution
+   would have to match two 61-bit spares. That a checksum turns away damaged texts is only tested,
+   and nothing stops a forged one.
+6. **Agreement, and then silence.** Proved, of one link: it confirms only a snapshot that it has
+   solved, and solving adds all of the solution's catches. It believes that its partner holds a
+   catch only if the partner confirmed a snapshot with it, or it was in a solution of the partner's
+   list. That leaves out a wrong solution that lists a number twice. That the phones do end up
+   agreeing and fall silent is only tested, on generated runs in which several phones act at once,
+   batteries die, and texts are lost, repeated and reordered.
+
+The rest is only tested: what a dead battery stops and wipes, the waits, the options, the bill and
+the report.
