@@ -49,7 +49,11 @@ type Memory {
 
 type Offer = not_needed | waiting(since: Duration) | sent(at: Duration, retry_wait: Duration)
 
-pub fn Link.new(limit: Limit, pause: Duration) -> Link { Link { limit, pause } }
+pub fn Link.new(limit: Limit, pause: Duration) -> Link {
+  claim result.confirmed == 0 and result.solved == 0
+
+  Link { limit, pause }
+}
 
 pub fn Link.lose_memory(edit self) { @memory = Memory {} }
 
