@@ -95,6 +95,30 @@ test "evaluations that were paid for still count after both batteries die" {
   expect babul.reply_to(ana.next_offer()) == :holds(200)
 }
 
+test "a request that crosses a retry gets just the evaluations that weren't in the retry" {
+  var ana = holding(0, 200), babul = holding(30, 200)
+  request = babul.reply_to(ana.next_offer())
+  expect request == :more(Request { snapshot: 200, first: 13, count: 26 })
+  expect babul.link.receive(ana.next_offer(), babul.ledger, babul.now) is none
+
+  rest = ana.reply_to(request)
+  expect rest is some(:values(batch)) and batch.first == 26 and batch.values.size == 13
+  expect babul.reply_to(rest) == :holds(200)
+}
+
+test "a repeated request costs nothing, even after a later one or a dead battery" {
+  var ana = holding(0, 200), babul = holding(30, 230)
+  request = babul.reply_to(ana.next_offer())
+  later_request = babul.reply_to(ana.reply_to(request))
+  if each(true, false) {
+    expect ana.reply_to(later_request) is some(:values(_))
+  } else {
+    ana.link.lose_memory()
+  }
+
+  expect ana.reply_to(request) is none
+}
+
 test "retries slow down to one in eight hours" {
   var ana = holding(0, 5), hours = List<Int>()
   for _ in 0..7 {
