@@ -32,6 +32,8 @@ pub type Link {
   // Only the partner's word or a solution changes what either end is believed to hold.
   claim every method except [receive, answer] { @confirmed == old @confirmed }
   claim every method except [answer] { @solved == old @solved }
+  // Only sending uses up points, and not even a dead battery gives them back.
+  claim every method except [receive, offer, evaluate] { @next_point == old @next_point }
   // Evaluations only come in by `receive`. Other methods keep them as they are, or drop them all.
   claim every method except [receive] {
     identical(@collection, old @collection)
@@ -66,10 +68,18 @@ pub spec fn is_true_of(message: Message, numbers: [Number]) -> Bool {
   if message is :values(batch) { collection.is_batch_true_of(batch, numbers) } else { true }
 }
 
+// Whether the message uses just the points from `start` up to `end`. Each starts where the last one
+// ended, so no point is paid for twice until all 2^32 have been used.
+spec fn uses_points(message: Message?, start: Point, end: Point) -> Bool {
+  some(:values(batch)) = message else return end == start
+  batch.first == start and end == start +% u32.wrap(batch.values.size)
+}
+
 // Returns the reply, if one is due at once.
 pub fn Link.receive(edit self, message: Message, ledger: Ledger, now: Duration) -> Message? {
   claim if result is some(:values(batch)) { collection.is_batch_true_of(batch, ledger.numbers) }
   claim result is none or result is some(:values(_))
+  claim uses_points(result, old @next_point, @next_point)
   claim @confirmed == old @confirmed or message == :holds(@confirmed)
 
   // A batch that's still of use is collected as it came, and nothing else is.
@@ -128,6 +138,7 @@ fn Link.evaluate(edit self, ledger: Ledger, request: Request) -> Batch {
 pub fn Link.offer(edit self, ledger: Ledger, changed_at: Duration, now: Duration) -> Message? {
   claim if result is some(:values(batch)) { collection.is_batch_true_of(batch, ledger.numbers) }
   claim result is none or result is some(:values(_))
+  claim uses_points(result, old @next_point, @next_point)
 
   if @confirmed == ledger.size() {
     @memory.offer = :not_needed
@@ -161,6 +172,7 @@ pub fn Link.answer(edit self, edit ledger: Ledger, now: Duration) -> Message? {
   spec collected = old @collection
   spec before = old ledger.numbers
   claim ledger.numbers.starts_with(before)
+  claim result is not some(:values(_))
 
   // The ledger only changes by a solution that passed its checks, and then it gains just that.
   claim ledger.numbers == before
