@@ -28,8 +28,11 @@
   repeats is free.
 - A phone with news offers it after a quiet hour, or after 12 hours if no hour is quiet. The office
   waits twice as long, so that it hears from the others first.
-- An unanswered offer is repeated after 1, 2 and 4 hours, and then every 8 hours, without end.
+- An unanswered offer is repeated after 1, 2 and 4 hours, and then every 8 hours, without end. A
+  request for more starts those waits again.
 - A phone answers 15 minutes after the last evaluations arrive, in case more are on their way.
+- No evaluation is sent twice. Those that the partner hadn't seen when it asked for more count
+  toward its request, so a late or repeated request gets fewer, or none.
 - Evaluations of a newer snapshot replace those of an older one, and late ones are ignored.
 - A dead battery keeps the catches, the confirmations and the evaluations that have arrived. It
   starts the waits above again.

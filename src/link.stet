@@ -26,7 +26,7 @@ pub type Link {
   pub readonly confirmed: Snapshot = 0,  // The partner holds this snapshot of ours.
   solved: Snapshot = 0,                  // We hold this snapshot of the partner's.
   pub readonly collection: Collection = Collection(),
-  next_point: Point = 0,
+  next_point: Point = 0,  // Just past every point that has been sent.
   memory: Memory = Memory {},
 }
   // Only the partner's word or a solution changes what either end is believed to hold.
@@ -42,12 +42,7 @@ pub type Link {
 
 // The part that a dead battery wipes. Evaluations don't belong here, or a phone that often dies
 // would keep paying for them and never have enough.
-type Memory {
-  answer_at: Duration? = none,
-  heard_at: Duration = 0s,
-  offer: Offer = :not_needed,
-  last_request: Request? = none,
-}
+type Memory { answer_at: Duration? = none, heard_at: Duration = 0s, offer: Offer = :not_needed }
 
 type Offer = not_needed | waiting(since: Duration) | sent(at: Duration, retry_wait: Duration)
 
@@ -103,10 +98,15 @@ pub fn Link.receive(edit self, message: Message, ledger: Ledger, now: Duration) 
       if batch.snapshot > @solved { @collection.add(batch) }
       @memory.answer_at = now + answer_wait
     }
-    :more(request) => if @should_serve(request, ledger) {
-      @memory.last_request = request
+    :more(request) => if @confirmed < request.snapshot <= ledger.size() {
       @memory.offer = :sent(now, first_retry_wait)
-      return :values(@evaluate(ledger, request))
+
+      // What the partner hadn't yet seen when it asked counts toward its request. If that was lost,
+      // our retry will bring a new request.
+      unseen = @next_point -% request.first
+      if unseen < request.count {
+        return :values(@evaluate(ledger, request.snapshot, Int(request.count - unseen)))
+      }
     }
     :holds(snapshot) => if @confirmed < snapshot <= ledger.size() {
       @confirmed = snapshot
@@ -117,21 +117,17 @@ pub fn Link.receive(edit self, message: Message, ledger: Ledger, now: Duration) 
   none
 }
 
-// A late or repeated request isn't worth paying for.
-fn Link.should_serve(self, request: Request, ledger: Ledger) -> Bool {
-  @confirmed < request.snapshot <= ledger.size() and @memory.last_request != request
-}
-
-fn Link.evaluate(edit self, ledger: Ledger, request: Request) -> Batch {
-  require request.snapshot <= ledger.size()
+fn Link.evaluate(edit self, ledger: Ledger, snapshot: Snapshot, wanted: Size) -> Batch {
+  require snapshot <= ledger.size()
 
   claim collection.is_batch_true_of(result, ledger.numbers)
 
-  count = min(Int(request.count), sketch.evaluations_for(request.snapshot))
-  numbers = ledger.numbers[..request.snapshot]
-  values = List.filled_by(count, at => sketch.evaluate(numbers, request.first +% u32.wrap(at)))
-  @next_point = request.first +% u32.wrap(count)
-  Batch { snapshot: request.snapshot, first: request.first, values }
+  first = @next_point
+  count = min(wanted, sketch.evaluations_for(snapshot))
+  numbers = ledger.numbers[..snapshot]
+  values = List.filled_by(count, at => sketch.evaluate(numbers, first +% u32.wrap(at)))
+  @next_point = first +% u32.wrap(count)
+  Batch { snapshot, first, values }
 }
 
 // Makes or repeats an offer, if one is due. `changed_at` is when the ledger last grew.
@@ -163,8 +159,7 @@ pub fn Link.offer(edit self, ledger: Ledger, changed_at: Duration, now: Duration
   }
 
   // A retry uses new points, so it still helps if only the answer was lost.
-  count = u32(wire.values_per_text(@limit))
-  :values(@evaluate(ledger, Request { snapshot: ledger.size(), first: @next_point, count }))
+  :values(@evaluate(ledger, ledger.size(), wire.values_per_text(@limit)))
 }
 
 // Answers the partner's offer, if that's due, and adds the catches that it reveals.
