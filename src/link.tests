@@ -119,6 +119,17 @@ test "a repeated request costs nothing, even after a later one or a dead battery
   expect ana.reply_to(request) is none
 }
 
+test "a late request for a snapshot that a newer offer has replaced costs nothing" {
+  var ana = holding(0, 200), babul = holding(60, 200)
+  late_request = babul.reply_to(ana.next_offer())
+  ana.ledger.add(999)
+  request = babul.reply_to(ana.next_offer())
+  if each(false, true) { ana.link.lose_memory() }
+
+  expect ana.reply_to(late_request) is none
+  expect babul.reply_to(ana.reply_to(request)) == :holds(201)
+}
+
 test "retries slow down to one in eight hours" {
   var ana = holding(0, 5), hours = List<Int>()
   for _ in 0..7 {
