@@ -26,6 +26,7 @@ pub type Link {
   pub readonly confirmed: Snapshot = 0,  // The partner holds this snapshot of ours.
   solved: Snapshot = 0,                  // We hold this snapshot of the partner's.
   pub readonly collection: Collection = Collection(),
+  offered: Snapshot = 0,  // The snapshot in our latest offer.
   next_point: Point = 0,  // Just past every point that has been sent.
   memory: Memory = Memory {},
 }
@@ -34,6 +35,8 @@ pub type Link {
   claim every method except [answer] { @solved == old @solved }
   // Only sending uses up points, and not even a dead battery gives them back.
   claim every method except [receive, offer, evaluate] { @next_point == old @next_point }
+  // Nor does it forget which snapshot was last offered.
+  claim every method except [offer] { @offered == old @offered }
   // Evaluations only come in by `receive`. Other methods keep them as they are, or drop them all.
   claim every method except [receive] {
     identical(@collection, old @collection)
@@ -73,9 +76,11 @@ spec fn uses_points(message: Message?, start: Point, end: Point) -> Bool {
 // Returns the reply, if one is due at once.
 pub fn Link.receive(edit self, message: Message, ledger: Ledger, now: Duration) -> Message? {
   claim if result is some(:values(batch)) { collection.is_batch_true_of(batch, ledger.numbers) }
-  claim result is none or result is some(:values(_))
   claim uses_points(result, old @next_point, @next_point)
   claim @confirmed == old @confirmed or message == :holds(@confirmed)
+
+  // Nothing is sent of a snapshot that a later offer replaced, since the partner would ignore it.
+  claim result is none or result is some(:values(batch)) and batch.snapshot == @offered
 
   // A batch that's still of use is collected as it came, and nothing else is.
   claim if message is :values(batch)
@@ -133,8 +138,12 @@ fn Link.evaluate(edit self, ledger: Ledger, snapshot: Snapshot, wanted: Size) ->
 // Makes or repeats an offer, if one is due. `changed_at` is when the ledger last grew.
 pub fn Link.offer(edit self, ledger: Ledger, changed_at: Duration, now: Duration) -> Message? {
   claim if result is some(:values(batch)) { collection.is_batch_true_of(batch, ledger.numbers) }
-  claim result is none or result is some(:values(_))
   claim uses_points(result, old @next_point, @next_point)
+  claim if result is some(message) {
+    message is :values(batch) and batch.snapshot == @offered and @offered == ledger.size()
+  } else {
+    @offered == old @offered
+  }
 
   if @confirmed == ledger.size() {
     @memory.offer = :not_needed
@@ -159,7 +168,8 @@ pub fn Link.offer(edit self, ledger: Ledger, changed_at: Duration, now: Duration
   }
 
   // A retry uses new points, so it still helps if only the answer was lost.
-  :values(@evaluate(ledger, ledger.size(), wire.values_per_text(@limit)))
+  @offered = ledger.size()
+  :values(@evaluate(ledger, @offered, wire.values_per_text(@limit)))
 }
 
 // Answers the partner's offer, if that's due, and adds the catches that it reveals.
