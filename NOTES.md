@@ -33,7 +33,8 @@
 - A phone answers 15 minutes after the last evaluations arrive, in case more are on their way.
 - No evaluation is sent twice. Those that the partner hadn't seen when it asked for more count
   toward its request, so a late or repeated request gets fewer, or none.
-- Evaluations of a newer snapshot replace those of an older one, and late ones are ignored.
+- Evaluations of a newer snapshot replace those of an older one, and late ones are ignored. So is a
+  request about a snapshot that has been confirmed, or replaced by a newer offer.
 - A dead battery keeps the catches, the confirmations and the evaluations that have arrived. It
   starts the waits above again.
 - A dead phone misses the copies made at the landing. Its own landings wait on paper until it's on.

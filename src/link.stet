@@ -103,14 +103,14 @@ pub fn Link.receive(edit self, message: Message, ledger: Ledger, now: Duration) 
       if batch.snapshot > @solved { @collection.add(batch) }
       @memory.answer_at = now + answer_wait
     }
-    :more(request) => if @confirmed < request.snapshot <= ledger.size() {
+    :more(request) => if request.snapshot == @offered and @confirmed < @offered <= ledger.size() {
       @memory.offer = :sent(now, first_retry_wait)
 
       // What the partner hadn't yet seen when it asked counts toward its request. If that was lost,
       // our retry will bring a new request.
       unseen = @next_point -% request.first
       if unseen < request.count {
-        return :values(@evaluate(ledger, request.snapshot, Int(request.count - unseen)))
+        return :values(@evaluate(ledger, @offered, Int(request.count - unseen)))
       }
     }
     :holds(snapshot) => if @confirmed < snapshot <= ledger.size() {

@@ -130,6 +130,13 @@ test "a late request for a snapshot that a newer offer has replaced costs nothin
   expect babul.reply_to(ana.reply_to(request)) == :holds(201)
 }
 
+test "a request that its confirmation overtook costs nothing" {
+  var ana = holding(0, 200)
+  _ = ana.next_offer()
+  expect ana.reply_to(Message.holds(200)) is none
+  expect ana.reply_to(Message.more(Request { snapshot: 200, first: 13, count: 13 })) is none
+}
+
 test "retries slow down to one in eight hours" {
   var ana = holding(0, 5), hours = List<Int>()
   for _ in 0..7 {
