@@ -199,6 +199,14 @@ test "a wrong evaluation is never applied, and doesn't block the link for good" 
   expect babul.reply_to(ana.next_offer()) == :holds(20)
 }
 
+test "a list that has one catch twice doesn't pass for ours, though it's as long" {
+  var babul = holding(0, 200)
+  doubled = holding(0, 199).ledger.numbers + [5]
+  values = List.filled_by(13, at => sketch.evaluate(doubled, u32(at)))
+  reply = babul.reply_to(Message.values(Batch { snapshot: 200, first: 0, values }))
+  expect babul.link.confirmed == 0 and reply is some(:more(_))
+}
+
 test "a message about a snapshot that we never had is ignored" {
   var ana = holding(0, 5)
   expect ana.reply_to(Message.holds(6)) is none and ana.link.confirmed == 0
