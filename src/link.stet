@@ -193,13 +193,10 @@ pub fn Link.answer(edit self, edit ledger: Ledger, now: Duration) -> Message? {
       and @solved == collected.snapshot
       and every number in theirs { ledger.numbers.has(number) }
 
-  // Unless it says so, the partner is only believed to hold catches that were in the solution. This
-  // leaves out a solution that lists a number twice, which no phone's ledger does.
+  // Unless it says so, the partner is only believed to hold catches that were in the solution.
   claim @confirmed == old @confirmed
     or sketch.solve(before, collected.snapshot, collected.evaluations) is some(theirs)
-      and if theirs.all_distinct(number => number) {
-        every number in ledger.numbers[..@confirmed] { theirs.has(number) }
-      }
+      and every number in ledger.numbers[..@confirmed] { theirs.has(number) }
 
   if now < try @memory.answer_at { return none }
   @memory.answer_at = none
@@ -214,7 +211,7 @@ pub fn Link.answer(edit self, edit ledger: Ledger, now: Duration) -> Message? {
 
   // If we had nothing that they lacked, there's no need for an offer of our own.
   if ledger.size() == snapshot { @confirmed = snapshot }
-  prove if ledger.size() == snapshot and theirs.all_distinct(number => number) {
+  prove if ledger.size() == snapshot {
     every number in ledger.numbers { theirs.has(number) }
   } by {
     pigeonhole(theirs, number => number, ledger.numbers)

@@ -46,6 +46,7 @@ pub fn evaluations_for(differences: Size) -> Int { differences + 1 + spare_count
 pub fn solve(ours: [Number], their_size: Size, evaluations: Evaluations) -> List<Number>? {
   claim if result is some(theirs) {
     theirs.size == their_size
+      and theirs.all_distinct(number => number)
       and evaluations.size > 2
       and every point, value in evaluations { value_at(theirs, point) == value }
   }
