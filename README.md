@@ -80,9 +80,8 @@ These are the rules in NOTES.md. A proof covers the calls that return.
 6. **Agreement, and then silence.** Proved, of one link: it confirms only a snapshot that it has
    solved, and solving adds all of the solution's catches. It believes that its partner holds a
    catch only if the partner confirmed a snapshot with it, or it was in a solution of the partner's
-   list. That leaves out a wrong solution that lists a number twice. That the phones do end up
-   agreeing and fall silent is only tested, on generated runs in which several phones act at once,
-   batteries die, and texts are lost, repeated and reordered.
+   list. That the phones do end up agreeing and fall silent is only tested, on generated runs in
+   which several phones act at once, batteries die, and texts are lost, repeated and reordered.
 
 The rest is only tested: what a dead battery stops and wipes, the waits, the options, the bill and
 the report.

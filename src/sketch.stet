@@ -73,7 +73,9 @@ pub fn solve(ours: [Number], their_size: Size, evaluations: Evaluations) -> List
 }
 
 fn matches(numbers: [Number], size: Size, evaluations: Evaluations) -> Bool {
-  numbers.size == size and evaluations.all((point, value) => evaluate(numbers, point) == value)
+  numbers.size == size
+    and Set.of(numbers).size == size
+    and evaluations.all((point, value) => evaluate(numbers, point) == value)
 }
 
 // The answer may be wrong if the lists differ by more than these evaluations can tell.
