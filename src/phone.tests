@@ -135,3 +135,13 @@ test "a serial number is never used twice" {
   expect phone.record(hilsa, 0s) == 2_99999_0001_00_00250
   expect phone.record(hilsa, 0s) is none and phone.ledger.size() == 1
 }
+
+test "a landing counts even if an earlier phone with this id gave its number to an alike catch" {
+  var earlier = Phone(2, [], 160), phone = Phone(2, [], 160)
+  for _ in 0..2 {
+    phone.keep(earlier.record(hilsa, 0s) else panic("out of serials"), 0s)
+  }
+
+  number = phone.record(hilsa, 0s)
+  expect phone.ledger.total(1) == 7.50 and number == 2_00003_0001_00_00250
+}
