@@ -54,10 +54,6 @@ pub fn Phone.new(id: PhoneId, partners: [PhoneId], limit: Limit) -> Phone {
   Phone { id, limit, links }
 }
 
-spec fn Phone.has_no_forged_number(self) -> Bool {
-  every number in @ledger.numbers { Record.of(number).phone != @id or @issued.has(number) }
-}
-
 // Records a catch that was landed here. Returns none if the serial numbers have run out.
 pub fn Phone.record(edit self, landed: Catch, now: Duration) -> Number? {
   claim (result is none) == (old @issued.size >= 99_999)
@@ -71,9 +67,8 @@ pub fn Phone.record(edit self, landed: Catch, now: Duration) -> Number? {
       and Record.of(number).landed == landed
   }
 
-  // So the catch counts, however like an earlier one it is. That takes for granted that nobody else
-  // has made up a number with this phone's id.
-  claim if result is not none and (old self).has_no_forged_number() {
+  // So the catch counts, however like an earlier one it is, and whatever the ledger held.
+  claim if result is not none {
     every fisher: Fisher {
       ledger.weight_of(fisher, @ledger.numbers) - ledger.weight_of(fisher, old @ledger.numbers)
         == if fisher == landed.fisher { landed.weight.units } else { 0 }
