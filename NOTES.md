@@ -40,4 +40,5 @@
 - A dead phone misses the copies made at the landing. Its own landings wait on paper until it's on.
 - The network keeps a text for a dead phone for three hours. One that expires is in the timeline,
   but isn't counted as lost on the bill.
+- A phone skips a serial number if it would give a record number that the phone already holds.
 - If a phone would have to record more than 99,999 catches, the command stops with exit code 2.

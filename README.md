@@ -69,9 +69,9 @@ These are the rules in NOTES.md. A proof covers the calls that return.
    solution that matches every evaluation collected, and that was found without seeing two of them.
    Only tested: that enough evaluations give a solution, and that it's the right one.
 4. **Totals.** Proved: no record number is in a list twice, a number reads back as its catch, and a
-   fisher's total is the sum of their listed catches. Each of a phone's first 99,999 landings gets
-   a new number with that phone's id in it. So it adds its weight to its fisher's total, however
-   like an earlier catch it is, unless the phone was handed a made-up number with its own id. Only
+   fisher's total is the sum of their listed catches. Each landing that a phone records gets a new
+   number with that phone's id in it. So it adds its weight to its fisher's total, however like an
+   earlier catch it is. A landing is only refused once the 99,999 serial numbers are used up. Only
    tested: that the simulation gives each phone its own id, and printing the totals.
 5. **Nothing lost or made up.** Proved: a phone never drops a catch, and no text can crash the code
    that decodes it. That no catch is made up is only tested, and rests on chance: a wrong solution

@@ -16,15 +16,12 @@ pub type Phone {
   last_serial: Serial = 0,
   changed_at: Duration = 0s,
   links: Map<PhoneId, Link>,
-  issued: ProofOnly<List<Number>> = proof_only([]),  // Every number that `record` has returned.
 }
   // A catch is never dropped or moved, so a snapshot always means the same catches.
   claim every method { @ledger.numbers.starts_with(old @ledger.numbers) }
   claim every method { @id == old @id and @limit == old @limit }
-  // Nothing, not even a dead battery, frees a serial number to be used again.
-  claim every method { @issued.starts_with(old @issued) }
-  claim @issued.size == @last_serial
-  claim every number in @issued { Record.of(number).serial <= @last_serial }
+  // Only landings use up serial numbers, and not even a dead battery frees one to be used again.
+  claim every method except [record] { @last_serial == old @last_serial }
   // What's collected from a partner describes one snapshot of its ledger. `receive` says the same.
   claim every method except [receive] {
     every partner: PhoneId {
@@ -46,6 +43,7 @@ spec fn is_text_true_of(body: Str, numbers: [Number]) -> Bool {
 
 pub fn Phone.new(id: PhoneId, partners: [PhoneId], limit: Limit) -> Phone {
   claim result.id == id and result.limit == limit and result.ledger.numbers.is_empty()
+  claim result.last_serial == 0
   claim every partner: PhoneId { result.has_one_snapshot(partner, []) }
 
   // The lower number waits longer. That keeps two offers from crossing, and lets the office hear
@@ -56,15 +54,22 @@ pub fn Phone.new(id: PhoneId, partners: [PhoneId], limit: Limit) -> Phone {
 
 // Records a catch that was landed here. Returns none if the serial numbers have run out.
 pub fn Phone.record(edit self, landed: Catch, now: Duration) -> Number? {
-  claim (result is none) == (old @issued.size >= 99_999)
-  claim if result is none { @ledger.numbers == old @ledger.numbers }
+  claim if result is none {
+    @last_serial == 99_999 and @ledger.numbers == old @ledger.numbers
+  }
 
   // No earlier landing has this number, on this phone or on one with another id.
   claim if result is some(number) {
-    not (old @issued).has(number)
-      and @issued == old @issued + [number]
-      and Record.of(number).phone == @id
-      and Record.of(number).landed == landed
+    @last_serial > old @last_serial
+      and Record.of(number) == Record { phone: @id, serial: @last_serial, landed }
+      and @ledger.numbers == old @ledger.numbers + [number]
+  }
+
+  // No serial number is passed over that this catch could have had.
+  claim every serial: Serial {
+    if old @last_serial < serial <= @last_serial {
+      @ledger.numbers.has(Record { phone: @id, serial, landed }.number())
+    }
   }
 
   // So the catch counts, however like an earlier one it is, and whatever the ledger held.
@@ -75,13 +80,17 @@ pub fn Phone.record(edit self, landed: Catch, now: Duration) -> Number? {
     }
   }
 
-  @last_serial = try Serial.of(@last_serial + 1)
-  entry = Record { phone: @id, serial: @last_serial, landed }
-  number = entry.number()
-  proof record.number_reads_back(entry)
-  @issued = proof_only(@issued + [number])
-  @keep(number, now)
-  number
+  // The next number may already be listed, if it came from an earlier phone that had this id.
+  loop {
+    @last_serial = try Serial.of(@last_serial + 1)
+    entry = Record { phone: @id, serial: @last_serial, landed }
+    number = entry.number()
+    proof record.number_reads_back(entry)
+    if not @ledger.has(number) {
+      @keep(number, now)
+      return number
+    }
+  }
 }
 
 // Keeps a catch that arrived without a text, as a copy made at the landing does.
