@@ -23,7 +23,7 @@ data Options {
   loss: Percent = 20,         // chance that a text is lost
   repeats: Percent = 5,       // chance that a text arrives twice
   delay: Wait = 10m,          // longest time that a text takes to arrive
-  battery: Percent = 2,       // chance in each hour that a phone's battery dies
+  battery: Percent = 2,       // how often a battery dies in 100 hours of use, on average
   recharge: Wait = 1h,        // how long a dead phone stays off
   days: Days = 30,            // how many days to simulate before giving up
   seed: Int = 1,              // the same seed gives the same run
@@ -34,8 +34,7 @@ Options is cli.Cli {
   missed as "--missed PERCENT",
   price as "--price TAKA",
   loss as "--loss PERCENT",
-  repeats as "--repeats PERCENT",
-  battery as "--battery PERCENT"
+  repeats as "--repeats PERCENT"
 }
 
 fn Options.setup(self) -> Setup {

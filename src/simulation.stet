@@ -12,7 +12,7 @@ pub data Setup {
   phones: PhoneCount,
   limit: Limit,
   conditions: Conditions,
-  battery: Percent,  // The chance that a phone dies in an hour.
+  battery: Percent,  // How often a phone dies in 100 hours of use, on average.
   recharge: Wait,
   deadline: Duration,
   seed: Int,
