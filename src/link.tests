@@ -212,3 +212,35 @@ test "a message about a snapshot that we never had is ignored" {
   expect ana.reply_to(Message.holds(6)) is none and ana.link.confirmed == 0
   expect ana.reply_to(Message.more(Request { snapshot: 6, first: 0, count: 1 })) is none
 }
+
+type Small = Int where 0 <= it <= 12
+type SmallList = List<Small> where it.size <= 12
+
+// A faulty or forged sender can name any snapshot, and evaluate a list that no ledger could be.
+type Lie =
+  | anything(Message)
+  | values(snapshot: Small, of: SmallList, first: Point, count: Small)
+  | more(snapshot: Small, first: Point, count: u32)
+
+test "no message crashes a link, or gets more evaluations than its whole list needs" (
+  size: Small,
+  lies: List<Lie>,
+) {
+  var ana = holding(0, size)
+  for lie in lies {
+    if ana.link.confirmed < ana.ledger.size() { _ = ana.next_offer() }
+    message: Message = match lie {
+      :anything(message) => message
+      :values(snapshot, list, first, count) => {
+        numbers = list.map(number => Number(number))
+        values = List.filled_by(count, at => sketch.evaluate(numbers, first +% u32(at)))
+        :values(Batch { snapshot, first, values })
+      }
+      :more(snapshot, first, count) => :more(Request { snapshot, first, count })
+    }
+
+    if ana.reply_to(message) is some(:values(batch)) {
+      expect batch.values.size <= ana.ledger.size() + 3
+    }
+  }
+}

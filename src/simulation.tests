@@ -34,6 +34,23 @@ fn Outcome.respects_batteries(self, recharge: Duration) -> Bool {
   true
 }
 
+// Going by the texts alone: no phone sends its partner a point twice, or an older snapshot.
+fn Outcome.sends_only_new_evaluations(self) -> Bool {
+  var newest = Map<(PhoneId, PhoneId), wire.Snapshot>(), sent = Set<(PhoneId, PhoneId, Int)>()
+  for sms in @texts() {
+    some(:values(batch)) = wire.decode(sms.body) else continue
+    if newest.put((sms.from, sms.to), batch.snapshot) is some(last) and last > batch.snapshot {
+      return false
+    }
+
+    for at in 0..batch.values.size {
+      if not sent.add((sms.from, sms.to, Int(batch.first) + at)) { return false }
+    }
+  }
+
+  true
+}
+
 type Catches = Int where 0 <= it <= 60
 type Loss = Int where 0 <= it <= 50
 type Phones = Int where 2 <= it <= 5
@@ -57,6 +74,7 @@ test "through lost texts and dead batteries, every phone gets the day's totals" 
 
   expect outcome.is_quiet and outcome.is_complete()
   expect outcome.respects_batteries(setup.recharge)
+  expect outcome.sends_only_new_evaluations()
   expect outcome.texts().all(sms => sms.body.char_count() <= limit)
   for fisher in 0..8 {
     expected = day
