@@ -20,6 +20,19 @@ test "a run recovers every catch, and its seed repeats it" with scenarios {
   })
 }
 
+test "each fisher's printed total is the sum of what they landed" with scenarios {
+  day = landings.made_up(500, phones: 4, missed: 1, seed: 1)
+  with_tool(() => {
+    output = run_command("").stdout
+    for fisher, name in day.fishers {
+      theirs = day.landings.filter(landing => landing.landed.fisher == fisher)
+      total = record.Kg.units(theirs.sum(landing => landing.landed.weight.units))
+      rows = output.lines().filter(line => line.starts_with(name))
+      expect rows.size == 1 and rows[0].trim_prefix(name).trim() == "{total}"
+    }
+  })
+}
+
 test "the limit and the price reach the bill" with scenarios {
   with_tool(() => {
     calm = "--phones 3 --missed 0 --loss 0 --repeats 0 --battery 0"

@@ -128,6 +128,14 @@ test "a second copy of a catch doesn't count, or hold an offer back" {
   expect phone.ledger.total(1) == 2.50 and phone.tick(1h).size == 1
 }
 
+test "a phone doesn't offer a confirmed catch again after a dead battery" {
+  var phone = Phone(2, [1], 160)
+  _ = phone.record(hilsa, 0s)
+  expect phone.receive(1, wire.encode(:holds(1), 160)[0], 0s).is_empty()
+  phone.lose_power()
+  expect phone.tick(1h).is_empty() and phone.tick(24h).is_empty()
+}
+
 test "a serial number is never used twice" {
   var phone = Phone(2, [], 160)
   phone.last_serial = 99_998
