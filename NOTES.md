@@ -12,6 +12,17 @@
   takes the fewest texts. While the office's battery is dead, the others wait for it.
 - **Why are the lists almost the same?** A catch is taken to be copied for free to the phones that
   are at the landing. Texts only mend what a phone missed.
+- **Can someone forge a partner's texts?** It's taken that nobody can, so texts have a checksum but
+  no signature. One forged text can add a catch, stop one from being offered, or name a huge
+  snapshot, after which that partner's real offers are ignored for good. Ruling that out takes a
+  secret key on each phone, and room in each text for a signature.
+- **Can a phone be wiped, or replaced by one with its id?** It's taken that it can't, since a
+  snapshot is named by its size. Such a phone gets nothing until the office has news, and until its
+  list outgrows the old one its own offers are paid for in vain. The alternative is for each text to
+  name the handset as well.
+- **How slow can texts be?** The waits below suit texts that take minutes. If they take hours, the
+  phones still agree, but they retry and ask for more too soon, which can double or triple the bill.
+  The waits could be settings.
 
 ## Rules that must always hold
 1. No text is longer than the character limit.
@@ -30,13 +41,14 @@
   waits twice as long, so that it hears from the others first.
 - An unanswered offer is repeated after 1, 2 and 4 hours, and then every 8 hours, without end. A
   request for more starts those waits again.
-- A phone answers 15 minutes after the last evaluations arrive, in case more are on their way.
+- A phone answers 15 minutes after the last evaluations arrive, in case more are on their way. It
+  answers even if they were late or repeated, and pays for that text.
 - No evaluation is sent twice. Those that the partner hadn't seen when it asked for more count
   toward its request, so a late or repeated request gets fewer, or none.
 - Evaluations of a newer snapshot replace those of an older one, and late ones are ignored. So is a
   request about a snapshot that has been confirmed, or replaced by a newer offer.
-- A dead battery keeps the catches, the confirmations and the evaluations that have arrived. It
-  starts the waits above again.
+- A dead battery keeps the catches, the confirmations, the evaluations that have arrived and the
+  record of those sent. It starts the waits above again.
 - A dead phone misses the copies made at the landing. Its own landings wait on paper until it's on.
 - The network keeps a text for a dead phone for three hours. One that expires is in the timeline,
   but isn't counted as lost on the bill.

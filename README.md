@@ -63,8 +63,9 @@ These are the rules in NOTES.md. A proof covers the calls that return.
 2. **Snapshots.** Proved: every text reads back as it was written, and each text of a split batch
    has the batch's snapshot and its own points. The evaluations in a text that a phone sends are
    those of the snapshot that it names. However late or often such texts arrive, what's collected
-   from each partner belongs to a single snapshot. Only tested: that the simulated network hands a
-   text over unchanged, to the right phone and under its sender's number.
+   from each partner belongs to a single snapshot. Only tested: that a phone addresses each text to
+   the right partner, and that the simulated network hands it over unchanged, to that phone and
+   under its sender's number.
 3. **Spare checks.** Every solution is checked at run time. Proved: texts change a list only by a
    solution that matches every evaluation collected, and that was found without seeing two of them.
    Only tested: that enough evaluations give a solution, and that it's the right one.
@@ -82,6 +83,10 @@ These are the rules in NOTES.md. A proof covers the calls that return.
    catch only if the partner confirmed a snapshot with it, or it was in a solution of the partner's
    list. That the phones do end up agreeing and fall silent is only tested, on generated runs in
    which several phones act at once, batteries die, and texts are lost, repeated and reordered.
+
+Of the cost, this much is proved for one link: each batch of evaluations starts at the point where
+the last one ended, and is of the snapshot in the latest offer. That a phone keeps its links, and
+that a request gets as many evaluations as it still lacks, is only tested.
 
 The rest is only tested: what a dead battery stops and wipes, the waits, the options, the bill and
 the report.

@@ -102,8 +102,7 @@ pub fn Phone.keep(edit self, number: Number, now: Duration) {
   if @ledger.add(number) { @changed_at = now }
 }
 
-// A phone forgets what it was waiting to do. The ledger, the serial number, the evaluations that
-// have arrived and what each partner has confirmed are in storage, and survive.
+// A phone forgets what it was waiting to do. Everything else is in storage, and survives.
 pub fn Phone.lose_power(edit self) {
   for _, edit link in @links { link.lose_memory() }
 }
