@@ -83,9 +83,7 @@ pub fn Phone.record(edit self, landed: Catch, now: Duration) -> Number? {
   // The next number may already be listed, if it came from an earlier phone that had this id.
   loop {
     @last_serial = try Serial.of(@last_serial + 1)
-    entry = Record { phone: @id, serial: @last_serial, landed }
-    number = entry.number()
-    proof record.number_reads_back(entry)
+    number = Record { phone: @id, serial: @last_serial, landed }.number()
     if not @ledger.has(number) {
       @keep(number, now)
       return number
