@@ -1,38 +1,32 @@
 # Notes
 
 ## Open questions about the spec
-- **What is in a record?** The spec doesn't say. Here a record number *is* the catch: its 18 digits
-  hold the phone that recorded it, that phone's serial number, the fisher, the species and the
-  weight. Solving for a number recovers the whole catch, so no text is spent on fetching details.
-  The price is that everything has to fit below the prime: 99 phones, 99,999 catches recorded on
-  each, 10,000 fishers, 100 species and 999.99 kg in one catch. Every phone is taken to have the
-  same lists of fishers and species.
-- **Can a catch be corrected or withdrawn?** The spec has no such step, so lists only grow.
-- **Who texts whom?** Phone 1 is the office, and every other phone reconciles with it alone, which
-  takes the fewest texts. While the office's battery is dead, the others wait for it.
-- **Why are the lists almost the same?** A catch is taken to be copied for free to the phones that
-  are at the landing. Texts only mend what a phone missed.
-- **Can someone forge a partner's texts?** It's taken that nobody can, so texts have a checksum but
-  no signature. One forged text can add a catch, stop one from being offered, or name a huge
-  snapshot, after which that partner's real offers are ignored for good. Ruling that out takes a
-  secret key on each phone, and room in each text for a signature.
-- **Can a phone be wiped, or replaced by one with its id?** It's taken that it can't, since a
-  snapshot is named by its size. Such a phone gets nothing until the office has news, and until its
-  list outgrows the old one its own offers are paid for in vain. The alternative is for each text to
-  name the handset as well.
-- **How slow can texts be?** The waits below suit texts that take minutes. If they take hours, the
-  phones still agree, but they retry and ask for more too soon, which can double or triple the bill.
-  The waits could be settings.
+- **Is a row of nothing but commas a blank line?** It's taken to be, since that's how a spreadsheet
+  saves an empty row. For the same reason `6:30` is read as `06:30`.
+- **Does `--statement` replace the timeline too?** It's taken to replace only the report, so with
+  `--timeline` the timeline comes first, and the output as a whole isn't CSV.
 
 ## Rules that must always hold
 1. No text is longer than the character limit.
 2. Evaluations from different snapshots are never combined.
 3. A solution that fails its spare checks is never applied.
-4. Each catch counts exactly once in its fisher's total, however often it's sent.
+4. Each catch counts exactly once in its fisher's total, however often it's sent, until it's
+   withdrawn.
 5. No catch is lost or made up, whatever happens to texts and batteries.
-6. Once texts get through, every phone ends up with every catch, and then the texting stops.
+6. Once texts get through, every phone ends up with every catch and every change, so its totals are
+   those of the corrected book, and then the texting stops.
+7. At every moment, each phone counts a slip once at most, in the newest version that it has got,
+   and never after getting its withdrawal.
 
 ## Other rules
+- A record has room for 99 phones, 99,999 landings on each, 10,000 fishers, 100 species and
+  999.99 kg in one catch. Every phone has the same lists of fishers and species.
+- Phone 1 is the office, and every other phone reconciles with it alone. While the office's battery
+  is dead, the others wait for it.
+- A landing or a change is copied for free to the other phones. Texts only mend what a phone missed.
+- Texts have a checksum but no signature, so a forged one is believed.
+- A phone can't be wiped, or replaced by one with its id.
+- The waits below are fixed, and suit texts that take minutes.
 - The limit is at least 28 characters, which holds one evaluation. However high it is, no text is
   longer than 1,000 characters.
 - Each text sent costs one price, whatever its length, even if it's lost. A copy that the network
@@ -49,8 +43,20 @@
   request about a snapshot that has been confirmed, or replaced by a newer offer.
 - A dead battery keeps the catches, the confirmations, the evaluations that have arrived and the
   record of those sent. It starts the waits above again.
-- A dead phone misses the copies made at the landing. Its own landings wait on paper until it's on.
+- A dead phone misses the free copies. Its own entries wait on paper, in order, until it's on.
 - The network keeps a text for a dead phone for three hours. One that expires is in the timeline,
   but isn't counted as lost on the bill.
-- A phone skips a serial number if it would give a record number that the phone already holds.
+- A phone skips a serial number if it would give a record number that the phone already holds, or a
+  slip that it holds a change to.
 - If a phone would have to record more than 99,999 catches, the command stops with exit code 2.
+- Changes use up no serial numbers. A slip can be corrected 100,000 times, and then still withdrawn.
+  A book with more corrections than that, or with too many landings on a phone, is refused.
+- A missed correction costs as much as two missed catches, and a missed withdrawal as much as one.
+  Every change reaches every phone, even one that a later change has replaced.
+- In a book, numbers are plain digits, with no sign or exponent, and `1.500` has too many decimals.
+  Tabs around a cell are dropped as spaces are, and so are spaces just inside its quotes.
+- A refusal names the first row that's wrong in itself, or else the first that can't be played. A
+  row that spans lines is named by its first, unless its quotes go wrong on a later one.
+- A recovered change is listed under the record of the landing that it changes.
+- With a book, an entry that a dead battery kept on paper counts as lacking on every phone.
+- The statement has names just as the book wrote them, even one that looks like a formula.
