@@ -15,7 +15,9 @@ pub const max_serial = 99_999
 pub const max_fishers = 10_000
 pub const max_species = 100
 
-pub type Number = Int where 0 <= it < 1_000_000_000_000_000_000
+// The numbers above those of landings stand for changes, as version.stet lays out.
+pub type Number = Int where 0 <= it < 2_100_000_000_010_000_000
+pub type LandingNumber = Number where it < 1_000_000_000_000_000_000
 pub type PhoneId = Int where 0 <= it <= max_phones
 pub type Serial = Int where 0 <= it <= max_serial
 pub type Kg = Decimal(2)
@@ -28,12 +30,12 @@ pub type Species = Int where 0 <= it < max_species
 pub data Catch { fisher: Fisher, species: Species, weight: Weight }
 pub data Record { phone: PhoneId, serial: Serial, landed: Catch }
 
-pub fn Record.number(self) -> Number {
+pub fn Record.number(self) -> LandingNumber {
   id = @phone * 100_000 + @serial
   ((id * 10_000 + @landed.fisher) * 100 + @landed.species) * 100_000 + @landed.weight.units
 }
 
-pub fn Record.of(number: Number) -> Record {
+pub fn Record.of(number: LandingNumber) -> Record {
   id = number / 100_000_000_000
   landed = Catch {
     fisher: number / 10_000_000 % 10_000,

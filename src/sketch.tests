@@ -15,7 +15,7 @@ test "their list is found from any points, and too few never give a wrong one" (
 ) {
   var rng = random.new(seed), ours = List<Number>(), theirs = List<Number>()
   for holder in holders {
-    number = rng.below(1_000_000_000_000_000_000)
+    number = rng.below(2_100_000_000_010_000_000)
     if holder != :only_them { ours.push(number) }
     if holder != :only_us { theirs.push(number) }
   }
@@ -31,7 +31,7 @@ test "their list is found from any points, and too few never give a wrong one" (
 }
 
 test "the smallest and largest numbers are found at the farthest points" {
-  theirs: List<Number> = [0, 5, 999_999_999_999_999_999]
+  theirs: List<Number> = [0, 5, 2_100_000_000_009_999_999]
   expect solve([5, 6], 3, evaluated(theirs, 6, first: 0xffff_fffa))?.sorted() == theirs
 }
 

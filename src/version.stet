@@ -1,0 +1,103 @@
+// The versions that a slip goes through, and the numbers that stand for them.
+//
+// A change says all there is to know about its slip, since a phone may get it without the landing.
+// A correction doesn't fit below the prime, so it takes two numbers, and needs both:
+//
+//       03 00017 0042 05 12500    The landing, as record.stet lays it out.
+//     1 03 00017 0042 05 00000    A correction's fisher and species, and its index.
+//     20 03 00017 00000 01250     The same correction's index, and its weight.
+//     21 0000000000 03 00017      The withdrawal.
+import ./record { Catch, Fisher, Kg, Number, PhoneId, Record, Serial, Species, Weight }
+
+pub const max_corrections = 100_000
+
+const names_start = 1_000_000_000_000_000_000
+const weights_start = 2_000_000_000_000_000_000
+const withdrawals_start = 2_100_000_000_000_000_000
+
+// Phones know a slip by who landed it, and the serial number that it got there.
+pub data Slip { phone: PhoneId, serial: Serial }
+
+// How many corrections of the slip came before this one.
+pub type Index = Int where 0 <= it < max_corrections
+
+pub type Version = landing(Record) | correction(Record, Index) | withdrawal(Slip)
+
+// What one number says.
+pub type Part =
+  | landing(Record)
+  | names(Slip, Index, Fisher, Species)
+  | weight(Slip, Index, Weight)
+  | withdrawal(Slip)
+
+type SlipDigits = Int where 0 <= it < 10_000_000
+
+fn Slip.digits(self) -> SlipDigits { @phone * 100_000 + @serial }
+
+fn Slip.of(digits: SlipDigits) -> Slip {
+  Slip { phone: digits / 100_000, serial: digits % 100_000 }
+}
+
+pub fn slip_of(record: Record) -> Slip { Slip { phone: record.phone, serial: record.serial } }
+
+fn Part.number(self) -> Number {
+  match self {
+    :landing(record) => record.number()
+    :names(slip, index, fisher, species) =>
+      names_start + ((slip.digits() * 10_000 + fisher) * 100 + species) * 100_000 + index
+    :weight(slip, index, weight) =>
+      weights_start + (slip.digits() * 100_000 + index) * 100_000 + weight.units
+    :withdrawal(slip) => withdrawals_start + slip.digits()
+  }
+}
+
+pub fn Part.of(number: Number) -> Part {
+  if number < names_start { return :landing(Record.of(number)) }
+  if number < weights_start {
+    digits = number - names_start
+    slip = Slip.of(digits / 100_000_000_000)
+    return :names(slip, digits % 100_000, digits / 10_000_000 % 10_000, digits / 100_000 % 100)
+  }
+
+  if number < withdrawals_start {
+    digits = number - weights_start
+    slip = Slip.of(digits / 10_000_000_000)
+    return :weight(slip, digits / 100_000 % 100_000, Kg.units(digits % 100_000))
+  }
+
+  :withdrawal(Slip.of(number - withdrawals_start))
+}
+
+pub fn Version.numbers(self) -> List<Number> {
+  match self {
+    :landing(record) => [Part.landing(record).number()]
+    :correction(record, index) => [
+      Part.names(slip_of(record), index, record.landed.fisher, record.landed.species).number(),
+      Part.weight(slip_of(record), index, record.landed.weight).number(),
+    ]
+    :withdrawal(slip) => [Part.withdrawal(slip).number()]
+  }
+}
+
+// The versions that these numbers stand for, whatever their order.
+pub fn all_in(numbers: [Number]) -> List<Version> {
+  var weights = Map<(Slip, Index), Weight>()
+  for number in numbers {
+    if Part.of(number) is :weight(slip, index, weight) { weights[(slip, index)] = weight }
+  }
+
+  numbers.filter_map(number => Part.of(number).version(weights))
+}
+
+// A correction is found from its names, so its weight stands for nothing by itself.
+fn Part.version(self, weights: Map<(Slip, Index), Weight>) -> Version? {
+  match self {
+    :landing(record) => :landing(record)
+    :names(slip, index, fisher, species) => {
+      landed = Catch { fisher, species, weight: try weights.get((slip, index)) }
+      :correction(Record { phone: slip.phone, serial: slip.serial, landed }, index)
+    }
+    :weight(_, _, _) => none
+    :withdrawal(slip) => :withdrawal(slip)
+  }
+}
