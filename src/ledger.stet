@@ -1,26 +1,16 @@
-// The catches that one phone holds, in the order that it learned of them.
+// The catches and changes that one phone holds, in the order that it learned of them.
 //
 // The list only grows, so a size is enough to name a snapshot: snapshot 40 is always the first 40
 // numbers. A phone can answer for any earlier snapshot without having kept a copy of it.
-import ./record { Fisher, Kg, Number, Record }
+import ./record { Number, Record }
+import ./tally { Tally }
+import ./version { Version }
 
-pub type Ledger {
-  pub readonly numbers: List<Number> = [],
-  held: Set<Number> = Set(),
-  totals: Map<Fisher, Int> = Map(),  // In hundredths of a kilogram.
-}
-  // No catch is listed twice, and a fisher's total is the sum of what's listed.
+pub type Ledger { pub readonly numbers: List<Number> = [], held: Set<Number> = Set() }
+  // No number is listed twice.
   claim every number: Number {
     @numbers.count(each => each == number) == Int(@held.has(number))
   }
-  claim every fisher: Fisher { (@totals.get(fisher) else 0) == weight_of(fisher, @numbers) }
-
-pub spec fn weight_of(fisher: Fisher, numbers: [Number]) -> Int {
-  numbers.sum(number => {
-    landed = Record.of(number).landed
-    if landed.fisher == fisher { landed.weight.units } else { 0 }
-  })
-}
 
 pub fn Ledger.new() -> Ledger { Ledger {} }
 
@@ -32,15 +22,13 @@ pub fn Ledger.has(self, number: Number) -> Bool {
   @held.has(number)
 }
 
-// Returns whether the catch was new.
+// Returns whether the number was new.
 pub fn Ledger.add(edit self, number: Number) -> ignorable Bool {
   claim result == not (old @numbers).has(number)
   claim @numbers == if result { old @numbers + [number] } else { old @numbers }
 
   if not @held.add(number) { return false }
   @numbers.push(number)
-  landed = Record.of(number).landed
-  @totals.get_or_insert(landed.fisher, 0) += landed.weight.units
   true
 }
 
@@ -53,10 +41,13 @@ pub fn Ledger.add_all(edit self, numbers: [Number]) {
   for number in numbers { @add(number) }
 }
 
-pub fn Ledger.total(self, fisher: Fisher) -> Kg {
-  claim result.units == weight_of(fisher, @numbers)
+// This reads the whole list, so that the order in which versions arrived can't matter.
+pub fn Ledger.tally(self) -> Tally {
+  claim every fisher: record.Fisher {
+    result.total(fisher).units == tally.weight_of(fisher, version.newest_in(@numbers))
+  }
 
-  Kg.units(@totals.get(fisher) else 0)
+  Tally(version.newest_in(@numbers))
 }
 
 test "a repeated catch counts once, and an alike one counts again" {
@@ -64,6 +55,22 @@ test "a repeated catch counts once, and an alike one counts again" {
   var ledger = Ledger()
   for serial in [1, 1, 2, 1, 2] { ledger.add(Record { phone: 3, serial, landed }.number()) }
   expect ledger.size() == 2
-  expect ledger.total(7) == 4.50
-  expect ledger.total(8) == 0
+  expect ledger.tally().total(7) == 4.50
+  expect ledger.tally().total(8) == 0
+}
+
+test "a correction moves a catch to another fisher, and a withdrawal takes it out" {
+  first = Record {
+    phone: 3,
+    serial: 1,
+    landed: record.Catch { fisher: 7, species: 0, weight: 125 },
+  }
+
+  second = Record { ..first, landed: record.Catch { fisher: 8, species: 0, weight: 12.50 } }
+  var ledger = Ledger()
+  ledger.add_all(Version.landing(first).numbers() + Version.correction(second, 0).numbers())
+  expect ledger.tally().total(7) == 0 and ledger.tally().total(8) == 12.50
+
+  ledger.add_all(Version.withdrawal(version.slip_of(first)).numbers())
+  expect ledger.tally().total(7) == 0 and ledger.tally().total(8) == 0
 }

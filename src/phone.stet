@@ -4,7 +4,8 @@
 // arrives, calls `tick` every minute or so, and sends the texts that it returns.
 import ./ledger { Ledger }
 import ./link { Link }
-import ./record { Catch, Fisher, Number, PhoneId, Record, Serial }
+import ./record { Catch, Number, PhoneId, Record, Serial }
+import ./version { Version }
 import ./wire { Limit, Message }
 
 pub data Sms { from: PhoneId, to: PhoneId, body: Text }
@@ -41,6 +42,17 @@ spec fn is_text_true_of(body: Str, numbers: [Number]) -> Bool {
   wire.decode(body) is some(message) and link.is_true_of(message, numbers)
 }
 
+// Whether the phone now counts this version, and has got no other since it held `before`.
+spec fn Phone.has_added(self, added: Version, before: [Number]) -> Bool {
+  version.is_newest(added, @ledger.numbers)
+    and not version.is_held(added, before)
+    and every other: Version {
+      if other != added {
+        version.is_held(other, @ledger.numbers) == version.is_held(other, before)
+      }
+    }
+}
+
 pub fn Phone.new(id: PhoneId, partners: [PhoneId], limit: Limit) -> Phone {
   claim result.id == id and result.limit == limit and result.ledger.numbers.is_empty()
   claim result.last_serial == 0
@@ -61,7 +73,7 @@ pub fn Phone.record(edit self, landed: Catch, now: Duration) -> Number? {
   // No earlier landing has this number, on this phone or on one with another id.
   claim if result is some(number) {
     @last_serial > old @last_serial
-      and Record.of(number) == Record { phone: @id, serial: @last_serial, landed }
+      and number == Record { phone: @id, serial: @last_serial, landed }.number()
       and @ledger.numbers == old @ledger.numbers + [number]
   }
 
@@ -74,10 +86,7 @@ pub fn Phone.record(edit self, landed: Catch, now: Duration) -> Number? {
 
   // So the catch counts, however like an earlier one it is, and whatever the ledger held.
   claim if result is not none {
-    every fisher: Fisher {
-      ledger.weight_of(fisher, @ledger.numbers) - ledger.weight_of(fisher, old @ledger.numbers)
-        == if fisher == landed.fisher { landed.weight.units } else { 0 }
-    }
+    @has_added(:landing(Record { phone: @id, serial: @last_serial, landed }), old @ledger.numbers)
   }
 
   // The next number may already be listed, if it came from an earlier phone that had this id.

@@ -92,7 +92,7 @@ test "whatever happens first, the phones end with the right totals and fall sile
   for phone in world.phones {
     expect phone.is_idle() and phone.ledger.size() == world.landed.size
     for fisher in 1..=3 {
-      expect phone.ledger.total(fisher).units
+      expect phone.ledger.tally().total(fisher).units
         == 250 * world.landed.count(landing => landing.1 == fisher)
     }
   }
@@ -106,7 +106,7 @@ test "a stranger's text and a damaged one get no answer" {
   expect office.tick(2h).is_empty() and office.ledger.size() == 0
 
   expect office.receive(2, offer, 2h).is_empty()
-  expect office.tick(3h).size == 1 and office.ledger.total(1) == 2.50
+  expect office.tick(3h).size == 1 and office.ledger.tally().total(1) == 2.50
 }
 
 test "on a day with no pause, two phones' offers don't cross" {
@@ -125,7 +125,7 @@ test "a second copy of a catch doesn't count, or hold an offer back" {
   number = phone.record(hilsa, 0s) else panic("out of serials")
   expect phone.tick(0s).is_empty()
   phone.keep(number, 59m)
-  expect phone.ledger.total(1) == 2.50 and phone.tick(1h).size == 1
+  expect phone.ledger.tally().total(1) == 2.50 and phone.tick(1h).size == 1
 }
 
 test "a phone doesn't offer a confirmed catch again after a dead battery" {
@@ -151,5 +151,5 @@ test "a landing counts even if an earlier phone with this id gave its number to 
   }
 
   number = phone.record(hilsa, 0s)
-  expect phone.ledger.total(1) == 7.50 and number == 2_00003_0001_00_00250
+  expect phone.ledger.tally().total(1) == 7.50 and number == 2_00003_0001_00_00250
 }

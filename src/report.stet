@@ -41,7 +41,8 @@ fn record_cells(number: Number, day: Day) -> List<Text> {
 
 fn totals(outcome: Outcome, day: Day) -> Text {
   var rows: List<List<Text>> = [["fisher", "kg"]]
-  for fisher, name in day.fishers { rows.push([name, "{outcome.office().ledger.total(fisher)}"]) }
+  tally = outcome.office().ledger.tally()
+  for fisher, name in day.fishers { rows.push([name, "{tally.total(fisher)}"]) }
   "Totals on the office's phone\n" + unicode.format_table(rows, [:left, :right])
 }
 

@@ -80,7 +80,7 @@ test "through lost texts and dead batteries, every phone gets the day's totals" 
     expected = day
       .filter(landing => landing.landed.fisher == fisher)
       .sum(landing => landing.landed.weight.units)
-    expect outcome.phones.all(phone => phone.ledger.total(fisher).units == expected)
+    expect outcome.phones.all(phone => phone.ledger.tally().total(fisher).units == expected)
   }
 }
 

@@ -23,6 +23,9 @@ pub type Index = Int where 0 <= it < max_corrections
 
 pub type Version = landing(Record) | correction(Record, Index) | withdrawal(Slip)
 
+// Of two versions of a slip, the one with the higher rank is the newer.
+pub type Rank = Int where 0 <= it <= max_corrections + 1
+
 // What one number says.
 pub type Part =
   | landing(Record)
@@ -39,6 +42,29 @@ fn Slip.of(digits: SlipDigits) -> Slip {
 }
 
 pub fn slip_of(record: Record) -> Slip { Slip { phone: record.phone, serial: record.serial } }
+
+pub fn Version.slip(self) -> Slip {
+  match self {
+    :landing(record) | :correction(record, _) => slip_of(record)
+    :withdrawal(slip) => slip
+  }
+}
+
+pub fn Version.rank(self) -> Rank {
+  match self {
+    :landing(_) => 0
+    :correction(_, index) => index + 1
+    :withdrawal(_) => max_corrections + 1
+  }
+}
+
+// The catch that the slip stands for, in this version.
+pub fn Version.landed(self) -> Catch? {
+  match self {
+    :landing(record) | :correction(record, _) => record.landed
+    :withdrawal(_) => none
+  }
+}
 
 fn Part.number(self) -> Number {
   match self {
@@ -79,6 +105,26 @@ pub fn Version.numbers(self) -> List<Number> {
   }
 }
 
+// Whether a phone with these numbers has got the version.
+pub spec fn is_held(version: Version, numbers: [Number]) -> Bool {
+  match version {
+    :landing(record) => numbers.has(Part.landing(record).number())
+    :correction(record, index) => {
+      Catch { fisher, species, weight } = record.landed
+      numbers.has(Part.names(slip_of(record), index, fisher, species).number())
+        and numbers.has(Part.weight(slip_of(record), index, weight).number())
+    }
+    :withdrawal(slip) => numbers.has(Part.withdrawal(slip).number())
+  }
+}
+
+// Whether it has got this version, and no newer one of the same slip.
+pub spec fn is_newest(version: Version, numbers: [Number]) -> Bool {
+  is_held(version, numbers) and every other: Version {
+    if is_held(other, numbers) and other.slip() == version.slip() { other.rank() <= version.rank() }
+  }
+}
+
 // The versions that these numbers stand for, whatever their order.
 pub fn all_in(numbers: [Number]) -> List<Version> {
   var weights = Map<(Slip, Index), Weight>()
@@ -100,4 +146,17 @@ fn Part.version(self, weights: Map<(Slip, Index), Weight>) -> Version? {
     :weight(_, _, _) => none
     :withdrawal(slip) => :withdrawal(slip)
   }
+}
+
+// The newest version of each slip. Only slips that have changed need an entry in the map.
+pub fn newest_in(numbers: [Number]) -> List<Version> {
+  var versions = all_in(numbers), newest = Map<Slip, Rank>()
+  for version in versions {
+    if version.rank() > (newest.get(version.slip()) else 0) {
+      newest[version.slip()] = version.rank()
+    }
+  }
+
+  versions.retain(version => version.rank() == (newest.get(version.slip()) else 0))
+  versions
 }

@@ -21,3 +21,22 @@ test "half of a correction means nothing, even beside half of another" {
   expect all_in([first[0], second[1], second[0], first[1]])
     == [:correction(weighing(1), 0), :correction(weighing(2), 1)]
 }
+
+test "the newest version stands, whichever others came and in whatever order" (arrivals: List<u8>) {
+  history: List<Version> = [
+    :landing(weighing(125)),
+    :correction(weighing(21.50), 0),
+    :correction(weighing(12.50), 1),
+    :correction(weighing(125), max_corrections - 1),
+    :withdrawal(slip_of(weighing(125))),
+  ]
+
+  other_slip = Version.landing(Record { ..weighing(125), phone: 4 })
+  var numbers = other_slip.numbers(), latest = 0
+  for arrival in arrivals {
+    at = Int(arrival) % history.size
+    for number in history[at].numbers() { numbers.push_unique(number) }
+    latest = max(latest, at)
+    expect newest_in(numbers) == [other_slip, history[latest]]
+  }
+}
