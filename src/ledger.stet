@@ -4,9 +4,13 @@
 // numbers. A phone can answer for any earlier snapshot without having kept a copy of it.
 import ./record { Number, Record }
 import ./tally { Tally }
-import ./version { Version }
+import ./version { Part, Rank, Slip, Version }
 
-pub type Ledger { pub readonly numbers: List<Number> = [], held: Set<Number> = Set() }
+pub type Ledger {
+  pub readonly numbers: List<Number> = [],
+  held: Set<Number> = Set(),
+  ranks: Map<Slip, Rank> = Map(),  // Just for the slips that have changed.
+}
   // No number is listed twice.
   claim every number: Number {
     @numbers.count(each => each == number) == Int(@held.has(number))
@@ -22,6 +26,9 @@ pub fn Ledger.has(self, number: Number) -> Bool {
   @held.has(number)
 }
 
+// The highest rank that any number gives the slip, which is 0 if it has never been changed.
+pub fn Ledger.rank(self, slip: Slip) -> Rank { @ranks.get(slip) else 0 }
+
 // Returns whether the number was new.
 pub fn Ledger.add(edit self, number: Number) -> ignorable Bool {
   claim result == not (old @numbers).has(number)
@@ -29,6 +36,8 @@ pub fn Ledger.add(edit self, number: Number) -> ignorable Bool {
 
   if not @held.add(number) { return false }
   @numbers.push(number)
+  part = Part.of(number)
+  if part.rank() > (@ranks.get(part.slip()) else 0) { @ranks[part.slip()] = part.rank() }
   true
 }
 

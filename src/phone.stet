@@ -5,7 +5,7 @@
 import ./ledger { Ledger }
 import ./link { Link }
 import ./record { Catch, Number, PhoneId, Record, Serial }
-import ./version { Version }
+import ./version { Index, Slip, Version }
 import ./wire { Limit, Message }
 
 pub data Sms { from: PhoneId, to: PhoneId, body: Text }
@@ -81,6 +81,7 @@ pub fn Phone.record(edit self, landed: Catch, now: Duration) -> Number? {
   claim every serial: Serial {
     if old @last_serial < serial <= @last_serial {
       @ledger.numbers.has(Record { phone: @id, serial, landed }.number())
+        or @ledger.rank(Slip { phone: @id, serial }) > 0
     }
   }
 
@@ -89,18 +90,43 @@ pub fn Phone.record(edit self, landed: Catch, now: Duration) -> Number? {
     @has_added(:landing(Record { phone: @id, serial: @last_serial, landed }), old @ledger.numbers)
   }
 
-  // The next number may already be listed, if it came from an earlier phone that had this id.
+  // An earlier phone that had this id may have listed the next number, or changed its slip.
   loop {
     @last_serial = try Serial.of(@last_serial + 1)
     number = Record { phone: @id, serial: @last_serial, landed }.number()
-    if not @ledger.has(number) {
+    if not @ledger.has(number) and @ledger.rank(Slip { phone: @id, serial: @last_serial }) == 0 {
       @keep(number, now)
       return number
     }
   }
 }
 
-// Keeps a catch that arrived without a text, as a copy made at the landing does.
+// Replaces the catch on a slip that was landed here. Returns none if the slip has been withdrawn,
+// or has had all the corrections that there's room for.
+pub fn Phone.correct(edit self, serial: Serial, landed: Catch, now: Duration) -> Version? {
+  require 1 <= serial <= @last_serial
+
+  index = try Index.of(@ledger.rank(Slip { phone: @id, serial }))
+  correction = Version.correction(Record { phone: @id, serial, landed }, index)
+  @keep_version(correction, now)
+  correction
+}
+
+// Takes a slip that was landed here out of the totals, for good.
+pub fn Phone.withdraw(edit self, serial: Serial, now: Duration) -> Version {
+  require 1 <= serial <= @last_serial
+
+  withdrawal = Version.withdrawal(Slip { phone: @id, serial })
+  @keep_version(withdrawal, now)
+  withdrawal
+}
+
+// Keeps a free copy. Its numbers go in together, so that no snapshot has half of a correction.
+pub fn Phone.keep_version(edit self, copied: Version, now: Duration) {
+  for number in copied.numbers() { @keep(number, now) }
+}
+
+// Keeps a number that arrived without a text.
 pub fn Phone.keep(edit self, number: Number, now: Duration) {
   claim every other: Number {
     @ledger.numbers.has(other) == (other == number or (old @ledger.numbers).has(other))

@@ -5,6 +5,9 @@ type Id = Int where 1 <= it <= 3
 
 type Step =
   | land(at: Id, fisher: Id, copies: u8)
+  | correct(which: u8, fisher: Id, weight: record.Weight, is_copied: Bool)
+  | withdraw(which: u8, is_copied: Bool)
+  | late_copy(which: u8, to: Id)
   | wait(quarter_hours: u8)
   | deliver(u8)
   | repeat(u8)
@@ -18,7 +21,7 @@ type Steps = List<Step> where it.size <= 60
 type World {
   phones: List<Phone>,
   in_flight: List<Sms> = [],
-  landed: List<(Number, Id)> = [],
+  histories: List<List<Version>> = [],  // Each slip's versions, in the order they were made.
   now: Duration = 0s,
 }
 
@@ -45,12 +48,36 @@ fn World.exchange(edit self, cut_off: Id?) {
   @wait(15m)
 }
 
+fn World.made(self) -> List<Version> { @histories.flat_map(history => history) }
+
+// Corrects or withdraws one of the first few slips, so that changes often meet.
+fn World.change(edit self, which: u8, landed: Catch?, is_copied: Bool) {
+  edit history = @histories.get(Int(which) % 6) else return
+  if history.any(made => made is :withdrawal(_)) { return }
+  Slip { phone: at, serial } = history[0].slip()
+  made = match landed {
+    some(corrected) => @phones[at - 1].correct(serial, corrected, @now) else panic("refused")
+    none => @phones[at - 1].withdraw(serial, @now)
+  }
+
+  history.push(made)
+  if is_copied { @phones[at % 3].keep_version(made, @now) }
+}
+
 fn World.apply(edit self, step: Step) {
   match step {
     :land(at, fisher, copies) => for round in 0..4 {
       number = @phones[at - 1].record(Catch { ..hilsa, fisher }, @now) else panic("out of serials")
-      @landed.push((number, fisher))
+      landed = Catch { ..hilsa, fisher }
+      @histories.push([:landing(Record { ..Record.of(number), landed })])
       if ((copies >> round) & 1) == 1 { @phones[at % 3].keep(number, @now) }
+    }
+    :correct(which, fisher, weight, is_copied) =>
+      @change(which, Catch { ..hilsa, fisher, weight }, is_copied)
+    :withdraw(which, is_copied) => @change(which, none, is_copied)
+    :late_copy(which, to) => if not @histories.is_empty() {
+      made = @made()
+      @phones[to - 1].keep_version(made[Int(which) % made.size], @now)
     }
     :wait(quarter_hours) => for _ in 0..2 { @wait(15m * (1 + Int(quarter_hours))) }
     :lose_power(id) => @phones[id - 1].lose_power()
@@ -63,13 +90,28 @@ fn World.apply(edit self, step: Step) {
   }
 }
 
-// Nothing is made up, no text is too long, and no phone wrongly believes that a partner is up to
-// date.
+// Whether the phone has whole versions only, and counts each slip as the last of them left it.
+fn World.is_counted_rightly(self, phone: Phone) -> Bool {
+  var totals = [0; 4], size = 0
+  for history in @histories {
+    got = history.filter(made => made.numbers().all(number => phone.ledger.has(number)))
+    size += got.sum(made => made.numbers().size)
+    if got.last() is some(last) and last.landed() is some(landed) {
+      totals[landed.fisher] += landed.weight.units
+    }
+  }
+
+  tally = phone.ledger.tally()
+  size == phone.ledger.size()
+    and [1, 2, 3].all(fisher => tally.total(fisher).units == totals[fisher])
+}
+
+// Nothing is made up or miscounted, no text is too long, and no phone wrongly believes that a
+// partner is up to date.
 fn World.is_sound(self) -> Bool {
-  landed = Set.of(@landed.map(landing => landing.0))
   @in_flight.all(sms => sms.body.char_count() <= @phones[0].limit) and @phones.all(phone => {
     numbers = phone.ledger.numbers
-    numbers.all(number => landed.has(number)) and phone.links.all((partner, link) => {
+    @is_counted_rightly(phone) and phone.links.all((partner, link) => {
       numbers[..link.confirmed].all(number => @phones[partner - 1].ledger.has(number))
     })
   })
@@ -90,11 +132,7 @@ test "whatever happens first, the phones end with the right totals and fall sile
 
   expect world.in_flight.is_empty()
   for phone in world.phones {
-    expect phone.is_idle() and phone.ledger.size() == world.landed.size
-    for fisher in 1..=3 {
-      expect phone.ledger.tally().total(fisher).units
-        == 250 * world.landed.count(landing => landing.1 == fisher)
-    }
+    expect phone.is_idle() and version.all_in(phone.ledger.numbers).size == world.made().size
   }
 }
 
@@ -152,4 +190,34 @@ test "a landing counts even if an earlier phone with this id gave its number to 
 
   number = phone.record(hilsa, 0s)
   expect phone.ledger.tally().total(1) == 7.50 and number == 2_00003_0001_00_00250
+}
+
+test "a landing counts even if an earlier phone with this id withdrew the next slip" {
+  var phone = Phone(2, [], 160)
+  phone.keep_version(:withdrawal(Slip { phone: 2, serial: 1 }), 0s)
+  expect phone.record(hilsa, 0s) == 2_00002_0001_00_00250 and phone.ledger.tally().total(1) == 2.50
+}
+
+test "a slip can be corrected back to what it was, but not once it's withdrawn" {
+  var phone = Phone(2, [], 160)
+  _ = phone.record(hilsa, 0s)
+  for weight in [record.Kg.units(900), hilsa.weight, record.Kg.units(900)] {
+    expect phone.correct(1, Catch { ..hilsa, weight }, 0s) is not none
+    expect phone.ledger.tally().total(1) == weight
+  }
+
+  _ = phone.withdraw(1, 0s)
+  expect phone.correct(1, hilsa, 0s) is none and phone.ledger.tally().total(1) == 0
+}
+
+test "a slip can be withdrawn after the last serial number and its last correction" {
+  var phone = Phone(2, [], 160)
+  phone.last_serial = 99_998
+  last = Record.of(phone.record(hilsa, 0s) else panic("out of serials"))
+  phone.keep_version(:correction(last, 99_998), 0s)
+  expect phone.correct(99_999, hilsa, 0s) == :correction(last, 99_999)
+  expect phone.correct(99_999, hilsa, 0s) is none
+
+  _ = phone.withdraw(99_999, 0s)
+  expect phone.ledger.tally().total(1) == 0
 }

@@ -94,6 +94,21 @@ pub fn Part.of(number: Number) -> Part {
   :withdrawal(Slip.of(number - withdrawals_start))
 }
 
+pub fn Part.slip(self) -> Slip {
+  match self {
+    :landing(record) => slip_of(record)
+    :names(slip, _, _, _) | :weight(slip, _, _) | :withdrawal(slip) => slip
+  }
+}
+
+pub fn Part.rank(self) -> Rank {
+  match self {
+    :landing(_) => 0
+    :names(_, index, _, _) | :weight(_, index, _) => index + 1
+    :withdrawal(_) => max_corrections + 1
+  }
+}
+
 pub fn Version.numbers(self) -> List<Number> {
   match self {
     :landing(record) => [Part.landing(record).number()]
