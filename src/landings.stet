@@ -1,19 +1,22 @@
-// A day's landings, for the simulation to play out.
+// A day's landings and the changes to them, for the simulation to play out.
 import random
 import ./network { Percent }
-import ./record { Catch, Kg, PhoneId }
+import ./record { Catch, Kg, PhoneId, Serial }
 
 pub type PhoneCount = Int where 2 <= it <= record.max_phones
 
-pub data Landing {
-  at: Duration,    // Since midnight.
+// A change names its slip by the serial number. A phone's first landing gets 1, and so on.
+pub type Action = land(Catch) | correct(Serial, Catch) | withdraw(Serial)
+
+pub data Entry {
+  at: Duration,    // Since the first midnight.
   phone: PhoneId,  // The one that records it.
-  landed: Catch,
+  action: Action,
   missed_by: List<PhoneId>,  // The others get a copy, if they're on.
 }
 
-// The landings are in order of time, and their fishers and species are positions in these lists.
-pub data Day { fishers: List<Text>, species: List<Text>, landings: List<Landing> }
+// The entries are in order of time, and their fishers and species are positions in these lists.
+pub data Day { fishers: List<Text>, species: List<Text>, entries: List<Entry> }
 
 const sample_fishers: List<Text> = [
   "Abdul Karim", "Anowara", "Babul Mia", "Gopal Das", "Haripada", "Jamal", "Rahima", "Shefali",
@@ -23,7 +26,7 @@ const sample_species: List<Text> = ["ilish", "rui", "katla", "pangas", "boal", "
 
 // Makes up landings between six in the morning and six in the evening.
 pub fn made_up(count: Size, phones: PhoneCount, missed: Percent, seed: Int) -> Day {
-  var rng = random.new(seed), landings = List<Landing>()
+  var rng = random.new(seed), entries = List<Entry>()
   for _ in 0..count {
     landed = Catch {
       fisher: rng.below(sample_fishers.size),
@@ -37,9 +40,10 @@ pub fn made_up(count: Size, phones: PhoneCount, missed: Percent, seed: Int) -> D
       if other != phone and rng.below(100) < missed { missed_by.push(other) }
     }
 
-    landings.push(Landing { at: 6h + 1m * rng.below(12 * 60), phone, landed, missed_by })
+    at = 6h + 1m * rng.below(12 * 60)
+    entries.push(Entry { at, phone, action: :land(landed), missed_by })
   }
 
-  landings.sort_by(landing => landing.at)
-  Day { fishers: sample_fishers, species: sample_species, landings }
+  entries.sort_by(entry => entry.at)
+  Day { fishers: sample_fishers, species: sample_species, entries }
 }

@@ -57,7 +57,7 @@ fn main() -> u8 {
 
   options = cli.read<Options>("catches") catch e { return cli.report(e) }
   day = landings.made_up(options.catches, options.phones, options.missed, options.seed)
-  outcome = simulation.run(options.setup(), day.landings) catch e {
+  outcome = simulation.run(options.setup(), day.entries) catch e {
     return io.report(2, "catches: phone {e.phone} can't record over {record.max_serial} catches")
   }
 

@@ -25,8 +25,14 @@ test "each fisher's printed total is the sum of what they landed" with scenarios
   with_tool(() => {
     output = run_command("").stdout
     for fisher, name in day.fishers {
-      theirs = day.landings.filter(landing => landing.landed.fisher == fisher)
-      total = record.Kg.units(theirs.sum(landing => landing.landed.weight.units))
+      total = record.Kg.units(day.entries.sum(entry => {
+        if entry.action is :land(landed) and landed.fisher == fisher {
+          landed.weight.units
+        } else {
+          0
+        }
+      }))
+
       rows = output.lines().filter(line => line.starts_with(name))
       expect rows.size == 1 and rows[0].trim_prefix(name).trim() == "{total}"
     }
@@ -53,7 +59,7 @@ test "each option reaches the simulation" with scenarios {
   }
 
   day = landings.made_up(60, phones: 3, missed: 25, seed: 7)
-  story = simulation.run(setup, day.landings).events.map(event => timeline.line(event))
+  story = simulation.run(setup, day.entries).events.map(event => timeline.line(event))
   with_tool(() => {
     arguments = "--phones 3 --limit 70 --loss 40 --repeats 30 --delay 45m --battery 15"
       + " --recharge 4h --days 2 --seed 7 --catches 60 --missed 25 --timeline"

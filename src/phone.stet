@@ -108,7 +108,7 @@ pub fn Phone.correct(edit self, serial: Serial, landed: Catch, now: Duration) ->
 
   index = try Index.of(@ledger.rank(Slip { phone: @id, serial }))
   correction = Version.correction(Record { phone: @id, serial, landed }, index)
-  @keep_version(correction, now)
+  @keep_all(correction.numbers(), now)
   correction
 }
 
@@ -117,13 +117,13 @@ pub fn Phone.withdraw(edit self, serial: Serial, now: Duration) -> Version {
   require 1 <= serial <= @last_serial
 
   withdrawal = Version.withdrawal(Slip { phone: @id, serial })
-  @keep_version(withdrawal, now)
+  @keep_all(withdrawal.numbers(), now)
   withdrawal
 }
 
-// Keeps a free copy. Its numbers go in together, so that no snapshot has half of a correction.
-pub fn Phone.keep_version(edit self, copied: Version, now: Duration) {
-  for number in copied.numbers() { @keep(number, now) }
+// Keeps a version's numbers. They go in together, so that no snapshot has half of a correction.
+pub fn Phone.keep_all(edit self, numbers: [Number], now: Duration) {
+  for number in numbers { @keep(number, now) }
 }
 
 // Keeps a number that arrived without a text.

@@ -61,7 +61,7 @@ fn World.change(edit self, which: u8, landed: Catch?, is_copied: Bool) {
   }
 
   history.push(made)
-  if is_copied { @phones[at % 3].keep_version(made, @now) }
+  if is_copied { @phones[at % 3].keep_all(made.numbers(), @now) }
 }
 
 fn World.apply(edit self, step: Step) {
@@ -77,7 +77,7 @@ fn World.apply(edit self, step: Step) {
     :withdraw(which, is_copied) => @change(which, none, is_copied)
     :late_copy(which, to) => if not @histories.is_empty() {
       made = @made()
-      @phones[to - 1].keep_version(made[Int(which) % made.size], @now)
+      @phones[to - 1].keep_all(made[Int(which) % made.size].numbers(), @now)
     }
     :wait(quarter_hours) => for _ in 0..2 { @wait(15m * (1 + Int(quarter_hours))) }
     :lose_power(id) => @phones[id - 1].lose_power()
@@ -194,7 +194,7 @@ test "a landing counts even if an earlier phone with this id gave its number to 
 
 test "a landing counts even if an earlier phone with this id withdrew the next slip" {
   var phone = Phone(2, [], 160)
-  phone.keep_version(:withdrawal(Slip { phone: 2, serial: 1 }), 0s)
+  phone.keep_all(Version.withdrawal(Slip { phone: 2, serial: 1 }).numbers(), 0s)
   expect phone.record(hilsa, 0s) == 2_00002_0001_00_00250 and phone.ledger.tally().total(1) == 2.50
 }
 
@@ -214,7 +214,7 @@ test "a slip can be withdrawn after the last serial number and its last correcti
   var phone = Phone(2, [], 160)
   phone.last_serial = 99_998
   last = Record.of(phone.record(hilsa, 0s) else panic("out of serials"))
-  phone.keep_version(:correction(last, 99_998), 0s)
+  phone.keep_all(Version.correction(last, 99_998).numbers(), 0s)
   expect phone.correct(99_999, hilsa, 0s) == :correction(last, 99_999)
   expect phone.correct(99_999, hilsa, 0s) is none
 

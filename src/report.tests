@@ -1,4 +1,4 @@
-import ./landings { Landing, PhoneCount }
+import ./landings { Entry, PhoneCount }
 import ./network { Conditions }
 import ./record { Catch }
 import ./simulation { Setup }
@@ -9,19 +9,19 @@ const perfect = Conditions { loss: 0, repeats: 0, max_delay: 0s }
 fn small_day() -> Day {
   ilish = Catch { fisher: 0, species: 0, weight: 2.25 }
   rui = Catch { fisher: 1, species: 1, weight: 11.00 }
-  landings: List<Landing> = [
-    Landing { at: 6h, phone: 2, landed: ilish, missed_by: [] },
-    Landing { at: 6h, phone: 2, landed: ilish, missed_by: [1] },
-    Landing { at: 6h, phone: 1, landed: rui, missed_by: [2] },
+  entries: List<Entry> = [
+    Entry { at: 6h, phone: 2, action: :land(ilish), missed_by: [] },
+    Entry { at: 6h, phone: 2, action: :land(ilish), missed_by: [1] },
+    Entry { at: 6h, phone: 1, action: :land(rui), missed_by: [2] },
   ]
 
-  Day { fishers: ["Rahima", "Jamal"], species: ["ilish", "rui"], landings }
+  Day { fishers: ["Rahima", "Jamal"], species: ["ilish", "rui"], entries }
 }
 
 fn played(conditions: Conditions, phones: PhoneCount = 2) -> Outcome {
   setup = Setup { phones, limit: 160, conditions, battery: 0, recharge: 0s, deadline: 24h, seed: 1 }
 
-  simulation.run(setup, small_day().landings)
+  simulation.run(setup, small_day().entries)
 }
 
 test time_text {

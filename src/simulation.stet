@@ -1,6 +1,6 @@
-// Plays out a day's landings a minute at a time, until the phones have nothing more to say.
+// Plays out a day's entries a minute at a time, until the phones have nothing more to say.
 import random
-import ./landings { Landing, PhoneCount }
+import ./landings { Action, Entry, PhoneCount }
 import ./network { Conditions, Fate, Network, Percent, Wait }
 import ./phone { Phone, Sms }
 import ./record { Number, PhoneId }
@@ -30,7 +30,7 @@ pub type Happening =
 pub data Outcome {
   phones: List<Phone>,
   recorded: List<Number>,
-  unrecorded: Size,  // Landings whose phone was still dead at the deadline.
+  unrecorded: Size,  // Entries whose phone was still dead at the deadline.
   events: List<Event>,
   ended_at: Duration,
   is_quiet: Bool,  // False if the deadline ended it.
@@ -44,21 +44,21 @@ type World {
   network: Network,
   battery_rng: random.Rng,
   dead_until: Map<PhoneId, Duration> = Map(),
-  on_paper: List<Landing> = [],  // Landings that wait for their phone to be on.
+  on_paper: List<Entry> = [],  // Entries that wait, in order, for their phone to be on.
   recorded: List<Number> = [],
   events: List<Event> = [],
   now: Duration = 0s,
 }
   claim every phone in @phones { phone.limit == @setup.limit }
 
-pub fn run(setup: Setup, landings: [Landing]) -> Outcome {
+pub fn run(setup: Setup, entries: [Entry]) -> Outcome {
   claim before Network.send(_, sms, _) { sms.body.size <= setup.limit }
 
-  var world = World(setup), to_come = landings
+  var world = World(setup), to_come = entries
   while world.now < setup.deadline and not (to_come.is_empty() and world.is_quiet()) {
-    landed = to_come.partition_point(landing => landing.at <= world.now)
-    world.play_minute(to_come[..landed])
-    to_come = to_come[landed..]
+    due = to_come.partition_point(entry => entry.at <= world.now)
+    world.play_minute(to_come[..due])
+    to_come = to_come[due..]
   }
 
   is_quiet = to_come.is_empty() and world.is_quiet()
@@ -69,7 +69,7 @@ pub fn run(setup: Setup, landings: [Landing]) -> Outcome {
 
 pub fn Outcome.office(self) -> read Phone { @phones[office_id - 1] }
 
-// Whether every catch is on every phone. This goes by the ledgers, and not by what phones believe.
+// Whether every entry is on every phone. This goes by the ledgers, and not by what phones believe.
 pub fn Outcome.is_complete(self) -> Bool {
   @unrecorded == 0 and @phones.all(phone => {
     phone.ledger.size() == @recorded.size and @recorded.all(number => phone.ledger.has(number))
@@ -94,11 +94,11 @@ fn World.is_on(self, id: PhoneId) -> Bool { not @dead_until.has(id) }
 
 fn World.note(edit self, take what: Happening) { @events.push(Event { at: @now, what }) }
 
-fn World.play_minute(edit self, landings: [Landing]) {
+fn World.play_minute(edit self, entries: [Entry]) {
   @recharge_batteries()
-  @on_paper.extend(landings)
-  for landing in replace(edit @on_paper, []) {
-    if @is_on(landing.phone) { @record(landing) } else { @on_paper.push(landing) }
+  @on_paper.extend(entries)
+  for entry in replace(edit @on_paper, []) {
+    if @is_on(entry.phone) { @record(entry) } else { @on_paper.push(entry) }
   }
 
   @deliver_texts()
@@ -110,12 +110,23 @@ fn World.play_minute(edit self, landings: [Landing]) {
   @now += 1m
 }
 
-fn World.record(edit self, landing: Landing) {
-  number = @phones[landing.phone - 1].record(landing.landed, @now)
-    else fail OutOfSerials { phone: landing.phone }
-  @recorded.push(number)
+fn World.record(edit self, entry: Entry) {
+  numbers = enter(edit @phones[entry.phone - 1], entry.action, @now)
+  @recorded.extend(numbers)
   for id in 1..=@setup.phones {
-    if @is_on(id) and not landing.missed_by.has(id) { @phones[id - 1].keep(number, @now) }
+    if @is_on(id) and not entry.missed_by.has(id) { @phones[id - 1].keep_all(numbers, @now) }
+  }
+}
+
+// Returns the numbers that the phone has added.
+fn enter(edit phone: Phone, action: Action, now: Duration) -> List<Number> {
+  match action {
+    :land(landed) => [phone.record(landed, now) else fail OutOfSerials { phone: phone.id }]
+    :correct(serial, landed) => {
+      correction = phone.correct(serial, landed, now) else panic("the slip can't be corrected")
+      correction.numbers()
+    }
+    :withdraw(serial) => phone.withdraw(serial, now).numbers()
   }
 }
 

@@ -8,8 +8,8 @@ const calm = Setup {
   seed: 1,
 }
 
-fn day_for(setup: Setup, count: Size, missed: Percent) -> List<Landing> {
-  landings.made_up(count, setup.phones, missed, setup.seed).landings
+fn day_for(setup: Setup, count: Size, missed: Percent) -> List<Entry> {
+  landings.made_up(count, setup.phones, missed, setup.seed).entries
 }
 
 fn Outcome.texts(self) -> List<Sms> {
@@ -77,9 +77,14 @@ test "through lost texts and dead batteries, every phone gets the day's totals" 
   expect outcome.sends_only_new_evaluations()
   expect outcome.texts().all(sms => sms.body.char_count() <= limit)
   for fisher in 0..8 {
-    expected = day
-      .filter(landing => landing.landed.fisher == fisher)
-      .sum(landing => landing.landed.weight.units)
+    expected = day.sum(entry => {
+      if entry.action is :land(landed) and landed.fisher == fisher {
+        landed.weight.units
+      } else {
+        0
+      }
+    })
+
     expect outcome.phones.all(phone => phone.ledger.tally().total(fisher).units == expected)
   }
 }
@@ -90,7 +95,7 @@ test "lists that already agree cost two texts for each link, however long they a
 
 test "a catch that only one phone has reaches the others through the office" {
   var day = day_for(calm, 300, missed: 0)
-  day[150] = Landing { ..day[150], phone: 3, missed_by: [1, 2] }
+  day[150] = Entry { ..day[150], phone: 3, missed_by: [1, 2] }
   outcome = run(calm, day)
   expect outcome.is_complete() and outcome.texts().size == 6
   recoveries = outcome.events.map(event => event.what).filter(what => what is :recovered(_, _))
@@ -118,10 +123,10 @@ test "phones still agree after batteries stay dead for long enough that texts ex
   expect outcome.respects_batteries(5h) and outcome.is_quiet and outcome.is_complete()
 }
 
-const by_phone_2 = Landing {
+const by_phone_2 = Entry {
   at: 0s,
   phone: 2,
-  landed: record.Catch { fisher: 0, species: 0, weight: 2.50 },
+  action: :land(record.Catch { fisher: 0, species: 0, weight: 2.50 }),
   missed_by: [],
 }
 
@@ -129,7 +134,7 @@ const by_phone_2 = Landing {
 fn with_news() -> World {
   conditions = Conditions { ..calm.conditions, max_delay: 0s }
   var world = World(Setup { ..calm, phones: 2, conditions })
-  world.play_minute([Landing { ..by_phone_2, missed_by: [office_id] }])
+  world.play_minute([Entry { ..by_phone_2, missed_by: [office_id] }])
   world
 }
 
@@ -196,7 +201,7 @@ test "a run isn't complete if a phone has a made-up catch, even in place of a re
 }
 
 test "a run isn't complete if the deadline comes before a landing" {
-  outcome = run(Setup { ..calm, deadline: 1h }, [Landing { ..by_phone_2, at: 2h }])
+  outcome = run(Setup { ..calm, deadline: 1h }, [Entry { ..by_phone_2, at: 2h }])
   expect outcome.unrecorded == 1 and not outcome.is_complete() and not outcome.is_quiet
 }
 
@@ -205,4 +210,32 @@ test "a text that's still on its way keeps the run going" {
   expect world.is_quiet()
   world.send([Sms { from: 2, to: office_id, body: "late" }])
   expect not world.is_quiet()
+}
+
+fn correction_to(weight: record.Weight) -> Action {
+  :correct(1, record.Catch { fisher: 0, species: 0, weight })
+}
+
+test "changes wait in order for a dead phone, behind the landing that they change" {
+  var world = World(calm)
+  world.switch_off(2)
+  world.play_minute([by_phone_2, Entry { ..by_phone_2, action: correction_to(9) }])
+  world.play_minute([Entry { ..by_phone_2, action: correction_to(4) }])
+  world.play_until(calm.recharge + 1m)
+  expect world.phones.all(phone => phone.ledger.tally().total(0) == 4)
+}
+
+test "a missed change costs what a missed catch does, however long the list is" {
+  action = each(correction_to(9), Action.withdraw(1))
+  change = Entry { at: 18h, phone: 2, action, missed_by: [1, 3] }
+  outcome = run(calm, day_for(calm, each(300, 3000), missed: 0) + [change])
+  expect outcome.is_quiet and outcome.is_complete() and outcome.texts().size == 6
+}
+
+test "a run isn't complete while a phone lacks a change, even one that was replaced" {
+  setup = Setup { ..calm, conditions: Conditions { ..calm.conditions, loss: 100 } }
+  missed = Entry { ..by_phone_2, action: correction_to(9), missed_by: [3] }
+  outcome = run(setup, [by_phone_2, missed, Entry { ..by_phone_2, action: correction_to(4) }])
+  expect outcome.phones.all(phone => phone.ledger.tally().total(0) == 4)
+  expect not outcome.is_complete()
 }
