@@ -2,6 +2,7 @@
 import random
 import ./network { Percent }
 import ./record { Catch, Kg, PhoneId, Serial }
+import ./version { Kind }
 
 pub type PhoneCount = Int where 2 <= it <= record.max_phones
 
@@ -17,6 +18,14 @@ pub data Entry {
 
 // The entries are in order of time, and their fishers and species are positions in these lists.
 pub data Day { fishers: List<Text>, species: List<Text>, entries: List<Entry> }
+
+pub fn Action.kind(self) -> Kind {
+  match self {
+    :land(_) => :landing
+    :correct(_, _) => :correction
+    :withdraw(_) => :withdrawal
+  }
+}
 
 const sample_fishers: List<Text> = [
   "Abdul Karim", "Anowara", "Babul Mia", "Gopal Das", "Haripada", "Jamal", "Rahima", "Shefali",

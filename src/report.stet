@@ -1,9 +1,10 @@
-// Puts a run into words: the catches recovered, each fisher's total and what the texts cost.
+// Puts a run into words: what was recovered, each fisher's total and what the texts cost.
 import unicode
 import ./bill { Price, Usage }
 import ./landings { Day }
-import ./record { Number, Record }
+import ./record { Number }
 import ./simulation { Event, Outcome }
+import ./version { Kind, Version }
 
 pub fn summary(outcome: Outcome, day: Day, price: Price) -> Text {
   [
@@ -18,14 +19,30 @@ pub fn time_text(time: Duration) -> Text {
   "day {time / 24h + 1} {(time / 1h % 24).zero_pad(2)}:{(time / 1m % 60).zero_pad(2)}"
 }
 
-pub fn catches_text(count: Int) -> Text { count.with_noun("catch", "catches") }
+fn catches_text(count: Int) -> Text { count.with_noun("catch", "catches") }
+
+// Says how many there are of each kind, as in "2 catches and 1 withdrawal".
+fn kinds_text(kinds: [Kind]) -> Text {
+  var counts = Kind.all.filter_map(kind => {
+    count = kinds.count(each => each == kind)
+    if count == 0 { return none }
+    if kind == :landing { catches_text(count) } else { count.with_noun(kind.name) }
+  })
+
+  last = counts.pop() else return catches_text(0)
+  if counts.is_empty() { last } else { "{counts.join(", ")} and {last}" }
+}
+
+pub fn numbers_text(numbers: [Number]) -> Text { kinds_text(kinds_in(numbers)) }
+
+fn kinds_in(numbers: [Number]) -> List<Kind> { version.all_in(numbers).map(each => each.kind()) }
 
 fn recoveries(events: [Event], day: Day) -> Text {
   var rows: List<List<Text>> = [["when", "by phone", "record", "fisher", "species", "kg"]]
   for event in events {
     :recovered(id, numbers) = event.what else continue
-    for number in numbers.sorted() {
-      rows.push([time_text(event.at), "{id}"] + record_cells(number, day))
+    for each in version.all_in(numbers).sorted_by(each => (each.slip(), each.rank())) {
+      rows.push([time_text(event.at), "{id}"] + version_cells(each, day))
     }
   }
 
@@ -33,10 +50,17 @@ fn recoveries(events: [Event], day: Day) -> Text {
   "Recovered catches\n" + unicode.format_table(rows, [:left, :right, :left, :left, :left, :right])
 }
 
-fn record_cells(number: Number, day: Day) -> List<Text> {
-  Record { phone, serial, landed } = Record.of(number)
-  id = "{phone.zero_pad(2)}-{serial.zero_pad(5)}"
-  [id, day.fishers[landed.fisher], day.species[landed.species], "{landed.weight}"]
+// A change is marked in a last column, which landings don't have.
+fn version_cells(recovered: Version, day: Day) -> List<Text> {
+  slip = recovered.slip()
+  var cells: List<Text> = ["{slip.phone.zero_pad(2)}-{slip.serial.zero_pad(5)}"]
+  cells += match recovered.landed() {
+    some(landed) => [day.fishers[landed.fisher], day.species[landed.species], "{landed.weight}"]
+    none => ["", "", ""]
+  }
+
+  if recovered.kind() != :landing { cells.push(recovered.kind().name) }
+  cells
 }
 
 fn totals(outcome: Outcome, day: Day) -> Text {
@@ -73,14 +97,15 @@ fn verdict(outcome: Outcome) -> Text {
   }
 
   for phone in outcome.phones {
-    lacking = outcome.recorded.count(number => not phone.ledger.has(number))
-    if lacking > 0 {
-      text += "Phone {phone.id} still lacks {catches_text(lacking)}.\n"
+    lacking = kinds_in(outcome.recorded.filter(number => not phone.ledger.has(number)))
+    if not lacking.is_empty() {
+      text += "Phone {phone.id} still lacks {kinds_text(lacking)}.\n"
     }
   }
 
-  if outcome.unrecorded > 0 {
-    text += "Dead batteries kept {catches_text(outcome.unrecorded)} from being recorded.\n"
+  unrecorded = outcome.unrecorded.map(entry => entry.action.kind())
+  if not unrecorded.is_empty() {
+    text += "Dead batteries kept {kinds_text(unrecorded)} from being recorded.\n"
   }
 
   text

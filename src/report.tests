@@ -18,10 +18,10 @@ fn small_day() -> Day {
   Day { fishers: ["Rahima", "Jamal"], species: ["ilish", "rui"], entries }
 }
 
-fn played(conditions: Conditions, phones: PhoneCount = 2) -> Outcome {
+fn played(conditions: Conditions, phones: PhoneCount = 2, day: Day = small_day()) -> Outcome {
   setup = Setup { phones, limit: 160, conditions, battery: 0, recharge: 0s, deadline: 24h, seed: 1 }
 
-  simulation.run(setup, small_day().entries)
+  simulation.run(setup, day.entries)
 }
 
 test time_text {
@@ -56,7 +56,8 @@ test "a summary has each recovered catch, the totals and the bill" {
 }
 
 test "an unfinished run says what's missing" {
-  outcome = Outcome { ..played(Conditions { ..perfect, loss: 100 }), unrecorded: 2 }
+  unrecorded = small_day().entries[..2]
+  outcome = Outcome { ..played(Conditions { ..perfect, loss: 100 }), unrecorded }
   expect recoveries(outcome.events, small_day()) == "No catch was recovered by text.\n"
   expect verdict(outcome) == """
     Time ran out at day 2 00:00.
@@ -74,4 +75,30 @@ test "when the phones disagree, the totals are the office's" {
 
 test "whole lists are priced for every link" {
   expect costs(played(perfect, phones: 4), 0.50).contains("would take 3 texts, or 1.50 taka")
+}
+
+// Phone 2 then corrects its second catch and withdraws its first, and the office misses both.
+fn changed_day() -> Day {
+  var day = small_day()
+  rui = Catch { fisher: 1, species: 1, weight: 3 }
+  day.entries.push(Entry { at: 6h, phone: 2, action: :correct(2, rui), missed_by: [1] })
+  day.entries.push(Entry { at: 6h, phone: 2, action: :withdraw(1), missed_by: [1] })
+  day
+}
+
+test "recovered changes are marked, under the record that they change" {
+  expect recoveries(played(perfect, day: changed_day()).events, changed_day()) == """
+    Recovered catches
+    when         by phone  record    fisher  species     kg
+    day 1 07:16         1  02-00001                          withdrawal
+    day 1 07:16         1  02-00002  Rahima  ilish     2.25
+    day 1 07:16         1  02-00002  Jamal   rui       3.00  correction
+    day 1 09:32         2  01-00001  Jamal   rui      11.00
+
+    """
+}
+
+test "an unfinished run says which changes are missing" {
+  expect verdict(played(Conditions { ..perfect, loss: 100 }, day: changed_day()))
+    .contains("Phone 1 still lacks 1 catch, 1 correction and 1 withdrawal.\n")
 }

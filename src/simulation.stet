@@ -30,7 +30,7 @@ pub type Happening =
 pub data Outcome {
   phones: List<Phone>,
   recorded: List<Number>,
-  unrecorded: Size,  // Entries whose phone was still dead at the deadline.
+  unrecorded: List<Entry>,  // Those whose phone was still dead at the deadline.
   events: List<Event>,
   ended_at: Duration,
   is_quiet: Bool,  // False if the deadline ended it.
@@ -63,7 +63,7 @@ pub fn run(setup: Setup, entries: [Entry]) -> Outcome {
 
   is_quiet = to_come.is_empty() and world.is_quiet()
   World { phones, recorded, on_paper, events, now, .. } = take world
-  unrecorded = on_paper.size + to_come.size
+  unrecorded = on_paper + to_come
   Outcome { phones, recorded, unrecorded, events, ended_at: now, is_quiet }
 }
 
@@ -71,7 +71,7 @@ pub fn Outcome.office(self) -> read Phone { @phones[office_id - 1] }
 
 // Whether every entry is on every phone. This goes by the ledgers, and not by what phones believe.
 pub fn Outcome.is_complete(self) -> Bool {
-  @unrecorded == 0 and @phones.all(phone => {
+  @unrecorded.is_empty() and @phones.all(phone => {
     phone.ledger.size() == @recorded.size and @recorded.all(number => phone.ledger.has(number))
   })
 }

@@ -112,7 +112,7 @@ test "if no text gets through, the run ends at the deadline and says so" {
 test "a landing waits on paper while its phone is dead" {
   setup = Setup { ..calm, battery: 100, recharge: 24h * 30 }
   outcome = run(setup, day_for(setup, 50, missed: 0))
-  expect outcome.unrecorded > 0 and outcome.unrecorded + outcome.recorded.size == 50
+  expect outcome.unrecorded.size > 0 and outcome.unrecorded.size + outcome.recorded.size == 50
   expect not outcome.is_complete()
 }
 
@@ -202,7 +202,7 @@ test "a run isn't complete if a phone has a made-up catch, even in place of a re
 
 test "a run isn't complete if the deadline comes before a landing" {
   outcome = run(Setup { ..calm, deadline: 1h }, [Entry { ..by_phone_2, at: 2h }])
-  expect outcome.unrecorded == 1 and not outcome.is_complete() and not outcome.is_quiet
+  expect outcome.unrecorded.size == 1 and not outcome.is_complete() and not outcome.is_quiet
 }
 
 test "a text that's still on its way keeps the run going" {

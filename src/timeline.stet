@@ -1,6 +1,6 @@
 // Tells a run's story, with a line for each text and each battery.
 import ./phone { Sms }
-import ./report { catches_text, time_text }
+import ./report { numbers_text, time_text }
 import ./simulation { Event, Happening }
 import ./wire
 
@@ -12,7 +12,7 @@ fn describe(what: Happening) -> Text {
     :sent(sms, :lost) => "{describe_text(sms)}, lost"
     :sent(sms, :repeated) => "{describe_text(sms)}, repeated"
     :expired(sms) => "{describe_text(sms)}, expired while the phone was off"
-    :recovered(id, numbers) => "phone {id} recovers {catches_text(numbers.size)}"
+    :recovered(id, numbers) => "phone {id} recovers {numbers_text(numbers)}"
     :died(id) => "phone {id}'s battery dies"
     :recharged(id) => "phone {id} is back on"
   }
@@ -26,6 +26,12 @@ fn describe_text(sms: Sms) -> Text {
   }
 
   "{sms.from} -> {sms.to}: {meaning} ({sms.body.char_count()} characters)"
+}
+
+test "a recovered correction is told as one, though it has two numbers" {
+  expect describe(:recovered(1, [
+    17_0042_05_12500, 1_03_00017_0042_05_00000, 20_03_00017_00000_01250,
+  ])) == "phone 1 recovers 1 catch and 1 correction"
 }
 
 test "each kind of text is put into words, with what became of it" {

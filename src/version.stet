@@ -17,11 +17,14 @@ const withdrawals_start = 2_100_000_000_000_000_000
 
 // Phones know a slip by who landed it, and the serial number that it got there.
 pub data Slip { phone: PhoneId, serial: Serial }
+Slip is Ordered
 
 // How many corrections of the slip came before this one.
 pub type Index = Int where 0 <= it < max_corrections
 
 pub type Version = landing(Record) | correction(Record, Index) | withdrawal(Slip)
+
+pub type Kind = landing | correction | withdrawal
 
 // Of two versions of a slip, the one with the higher rank is the newer.
 pub type Rank = Int where 0 <= it <= max_corrections + 1
@@ -42,6 +45,14 @@ fn Slip.of(digits: SlipDigits) -> Slip {
 }
 
 pub fn slip_of(record: Record) -> Slip { Slip { phone: record.phone, serial: record.serial } }
+
+pub fn Version.kind(self) -> Kind {
+  match self {
+    :landing(_) => :landing
+    :correction(_, _) => :correction
+    :withdrawal(_) => :withdrawal
+  }
+}
 
 pub fn Version.slip(self) -> Slip {
   match self {
