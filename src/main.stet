@@ -7,6 +7,7 @@ import ./network { Conditions, Percent, Wait }
 import ./record
 import ./report
 import ./simulation { Setup }
+import ./statement
 import ./timeline
 import ./wire { Limit }
 
@@ -28,6 +29,7 @@ data Options {
   days: Days = 30,            // how many days to simulate before giving up
   seed: Int = 1,              // the same seed gives the same run
   timeline: Bool,             // first list every text and every dead battery
+  statement: Bool,            // print the office's figures as CSV, in place of the report
 }
 
 Options is cli.Cli {
@@ -64,6 +66,12 @@ fn main() -> u8 {
   if options.timeline {
     for event in outcome.events { Console.print(timeline.line(event)) }
     Console.print("")
+  }
+
+  if options.statement {
+    Console.print(statement.text(outcome.office().ledger.tally(), day).trim_suffix("\n"))
+    if outcome.is_complete() { return 0 }
+    return io.report(1, "catches: incomplete: time ran out before every phone had every entry")
   }
 
   Console.print(report.summary(outcome, day, options.price).trim_end())

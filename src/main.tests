@@ -1,5 +1,5 @@
 // These tests run the real main on a simulated machine.
-import server/scenarios { run_command }
+import server/scenarios { CommandResult, run_command }
 
 fn with_tool(scene: fn()) { scenarios.run(main, autostart: false, scene) }
 
@@ -98,5 +98,38 @@ test "an option that's out of range is refused" with scenarios {
       run = run_command(option)
       expect run.exit_code == 2 and run.stdout == "" and run.stderr.contains(option.cut('=').0)
     }
+  })
+}
+
+test "a made-up day's statement has each fisher's catches of each species" with scenarios {
+  day = landings.made_up(60, phones: 4, missed: 1, seed: 1)
+  var expected = "fisher,species,catches,kg\n"
+  for fisher, name in day.fishers {
+    for species, fish in day.species {
+      weights = day.entries.filter_map(entry => {
+        :land(landed) = entry.action else return none
+        if landed.fisher == fisher and landed.species == species {
+          landed.weight.units
+        } else {
+          none
+        }
+      })
+
+      kg = record.Kg.units(weights.sum())
+      if not weights.is_empty() { expected += "{name},{fish},{weights.size},{kg}\n" }
+    }
+  }
+
+  with_tool(() => {
+    expect run_command("--catches 60 --statement") == CommandResult { stdout: expected }
+    expect run_command("--catches 60 --statement --timeline").stdout.ends_with("\n\n" + expected)
+  })
+}
+
+test "a statement says if it's incomplete" with scenarios {
+  with_tool(() => {
+    run = run_command("--statement --loss 100 --days 2")
+    expect run.exit_code == 1 and run.stderr.contains("incomplete")
+    expect run.stdout.starts_with("fisher,species,catches,kg\nAbdul Karim,ilish,")
   })
 }

@@ -1,9 +1,14 @@
 // Adds up the slips that a phone counts.
-import ./record { Fisher, Kg }
+import ./record { Fisher, Kg, Species }
 import ./version { Version }
 
+// What one fisher has landed of one species.
+pub data Haul { catches: Int = 0, units: Int = 0 }
+
+// Weights are in hundredths of a kilogram.
 pub type Tally {
-  totals: Map<Fisher, Int> = Map(),  // In hundredths of a kilogram.
+  totals: Map<Fisher, Int> = Map(),
+  pub readonly hauls: Map<(Fisher, Species), Haul> = Map(),
 }
 
 pub spec fn weight_of(fisher: Fisher, versions: [Version]) -> Int {
@@ -24,6 +29,9 @@ pub fn Tally.new(newest: [Version]) -> Tally {
   for version in newest {
     landed = version.landed() else continue
     tally.totals.get_or_insert(landed.fisher, 0) += landed.weight.units
+    edit haul = tally.hauls.get_or_insert((landed.fisher, landed.species), Haul {})
+    haul.catches += 1
+    haul.units += landed.weight.units
   }
 
   tally
