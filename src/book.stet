@@ -67,7 +67,12 @@ pub fn read(text: Str, phones: PhoneCount, days: Int) -> Day {
   }
 
   rows.sort_by(row => row.at)
-  Day { fishers: reader.fishers.keys(), species: reader.species.keys(), entries: entries_for(rows) }
+  Day {
+    fishers: reader.fishers.keys(),
+    species: reader.species.keys(),
+    entries: entries_for(rows),
+    is_book: true,
+  }
 }
 
 // A spreadsheet saves a blank line as a row of empty cells.

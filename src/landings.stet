@@ -17,7 +17,12 @@ pub data Entry {
 }
 
 // The entries are in order of time, and their fishers and species are positions in these lists.
-pub data Day { fishers: List<Text>, species: List<Text>, entries: List<Entry> }
+pub data Day {
+  fishers: List<Text>,
+  species: List<Text>,
+  entries: List<Entry>,
+  is_book: Bool = false,
+}
 
 pub fn Action.kind(self) -> Kind {
   match self {

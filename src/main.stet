@@ -1,8 +1,10 @@
-// The command, which makes up a day's landings, plays it out and prints what happened.
+// The command, which reads a book or makes up a day, plays it out and prints what happened.
 import cli
+import csv
 import io
 import ./bill { Price }
-import ./landings { PhoneCount }
+import ./book
+import ./landings { Day, PhoneCount }
 import ./network { Conditions, Percent, Wait }
 import ./record
 import ./report
@@ -16,23 +18,27 @@ type Days = Int where it >= 1
 
 // Simulates phones that reconcile their catch records by text message.
 data Options {
-  phones: PhoneCount = 4,     // how many phones there are, counting the office's
-  catches: CatchCount = 500,  // how many catches are landed
-  missed: Percent = 1,        // chance that a phone misses a catch at the landing
-  limit: Limit = 160,         // most characters in one text
-  price: Price = 0.50,        // what one text costs
-  loss: Percent = 20,         // chance that a text is lost
-  repeats: Percent = 5,       // chance that a text arrives twice
-  delay: Wait = 10m,          // longest time that a text takes to arrive
-  battery: Percent = 2,       // how often a battery dies in 100 hours of use, on average
-  recharge: Wait = 1h,        // how long a dead phone stays off
-  days: Days = 30,            // how many days to simulate before giving up
-  seed: Int = 1,              // the same seed gives the same run
-  timeline: Bool,             // first list every text and every dead battery
-  statement: Bool,            // print the office's figures as CSV, in place of the report
+  phones: PhoneCount = 4,  // how many phones there are, counting the office's
+  book: cli.File?,         // a CSV of landings and changes, to play in place of made-up ones
+  catches: CatchCount?,    // how many catches are made up, 500 by default
+  missed: Percent?,        // chance that a phone misses a made-up catch, 1 by default
+  limit: Limit = 160,      // most characters in one text
+  price: Price = 0.50,     // what one text costs
+  loss: Percent = 20,      // chance that a text is lost
+  repeats: Percent = 5,    // chance that a text arrives twice
+  delay: Wait = 10m,       // longest time that a text takes to arrive
+  battery: Percent = 2,    // how often a battery dies in 100 hours of use, on average
+  recharge: Wait = 1h,     // how long a dead phone stays off
+  days: Days = 30,         // how many days to simulate before giving up
+  seed: Int = 1,           // the same seed gives the same run
+  timeline: Bool,          // first list every text and every dead battery
+  statement: Bool,         // print the office's figures as CSV, in place of the report
 }
+  where book is none or catches is none and missed is none,
+    "--catches and --missed can't be given with --book"
 
 Options is cli.Cli {
+  book as "--book FILE",
   missed as "--missed PERCENT",
   price as "--price TAKA",
   loss as "--loss PERCENT",
@@ -51,6 +57,13 @@ fn Options.setup(self) -> Setup {
   }
 }
 
+fn Options.day(self) -> Day {
+  match @book {
+    some(file) => book.read(io.read_text(file.path()), @phones, @days)
+    none => landings.made_up(@catches else 500, @phones, @missed else 1, @seed)
+  }
+}
+
 fn main() -> u8 {
   // No text reaches the network that's longer than the limit on the command line.
   claim before network.Network.send(_, sms, _) {
@@ -58,7 +71,14 @@ fn main() -> u8 {
   }
 
   options = cli.read<Options>("catches") catch e { return cli.report(e) }
-  day = landings.made_up(options.catches, options.phones, options.missed, options.seed)
+  day = options.day() catch e {
+    return match e {
+      io.Error(reason) => io.report(2, "catches: {reason}")
+      csv.ParseError(bad) => io.report(2, "catches: line {bad.line}: {bad.kind.message()}")
+      book.Refusal(bad) => io.report(2, "catches: line {bad.line}: {bad.problem.message}")
+    }
+  }
+
   outcome = simulation.run(options.setup(), day.entries) catch e {
     return io.report(2, "catches: phone {e.phone} can't record over {record.max_serial} catches")
   }

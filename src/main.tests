@@ -133,3 +133,183 @@ test "a statement says if it's incomplete" with scenarios {
     expect run.stdout.starts_with("fisher,species,catches,kg\nAbdul Karim,ilish,")
   })
 }
+
+const header = "day,time,phone,action,slip,fisher,species,kg,missed_by\n"
+
+fn run_book(arguments: Str, text: Str) -> CommandResult {
+  scenarios.write_file("book.csv", text)
+  run_command("--book book.csv {arguments}")
+}
+
+test "a book's report has what was recovered, the totals and the bill" with scenarios {
+  rows = """
+    1,07:43,1,land,A1,Jamal,pangas,11.6,2
+    1,17:29,2,land,B1,Abdul Karim,katla,17.40,1
+
+    """
+
+  stdout = """
+    Recovered catches
+    when         by phone  record    fisher       species     kg
+    day 1 09:59         2  01-00001  Jamal        pangas   11.60
+    day 1 18:45         1  02-00001  Abdul Karim  katla    17.40
+
+    Totals on the office's phone
+    fisher          kg
+    Jamal        11.60
+    Abdul Karim  17.40
+
+    Message costs
+    phone  texts  lost  longest  taka
+    1          2     0       60  1.00
+    2          2     0       71  1.00
+    all        4     0       71  2.00
+    Texting the whole list to each phone would take 1 text, or 0.50 taka, if none was lost.
+
+    The phones fell silent at day 1 18:47.
+    Every phone has the book's 2 catches.
+
+    """
+
+  with_tool(() => {
+    run = run_book("--phones 2 --loss 0 --repeats 0 --battery 0 --delay 0m", header + rows)
+    expect run.exit_code == 0 and run.stdout == stdout and run.stderr == ""
+  })
+}
+
+test "a book's statement is that of the corrected book, on a bad network" with scenarios {
+  rows = """
+    1,06:30,2,land,A1,Rahima,ilish,125,1 3
+    1,06:40,2,land,A2,Rahima,ilish,3.25,
+    1,06:40,2,land,A3,Rahima,ilish,3.25,1 3 4
+    1,07:00,3,land,B1,Jamal,rui,8,
+    1,07:05,3,land,B2,Haripada,boal,6.5,
+    1,09:00,2,correct,A1,Rahima,ilish,12.5,1 4
+    2,07:15,3,withdraw,B2,,,,1 2 4
+    2,08:00,3,correct,B1,Rahima,katla,8,1
+    2,08:30,1,land,C1,Jamal,rui,2.05,2 3 4
+    3,06:00,2,correct,A2,Rahima,ilish,4,3
+    3,18:00,2,correct,A2,Rahima,ilish,3.25,1 3 4
+
+    """
+
+  stdout = """
+    fisher,species,catches,kg
+    Rahima,ilish,3,19.00
+    Rahima,katla,1,8.00
+    Jamal,rui,1,2.05
+
+    """
+
+  with_tool(() => {
+    run = run_book(
+      "--statement --loss 40 --repeats 100 --battery 10 --limit 70 --days 200",
+      header + rows,
+    )
+    expect run.exit_code == 0 and run.stdout == stdout and run.stderr == ""
+  })
+}
+
+test "with no texts, the office counts the newest version that it was copied" with scenarios {
+  rows = """
+    1,06:00,2,land,A1,Rahima,ilish,125,
+    1,06:30,2,correct,A1,Rahima,ilish,21.5,1
+    1,07:00,2,correct,A1,Rahima,ilish,12.5,
+    1,07:10,3,land,B1,Jamal,rui,4,1
+    1,07:20,3,withdraw,B1,,,,
+    1,08:00,3,land,B2,Jamal,katla,3,
+    1,08:30,3,withdraw,B2,,,,1
+    1,09:00,2,land,A2,Shefali,boal,6,1
+    1,09:10,2,correct,A2,Shefali,boal,6.6,
+    1,10:00,4,land,D1,Anowara,rui,7,
+    1,10:10,4,correct,D1,Anowara,rui,7.7,1
+    1,10:20,4,withdraw,D1,,,,
+
+    """
+
+  stdout = """
+    fisher,species,catches,kg
+    Rahima,ilish,1,12.50
+    Jamal,katla,1,3.00
+    Shefali,boal,1,6.60
+
+    """
+
+  with_tool(() => {
+    run = run_book("--statement --loss 100 --battery 0 --days 1", header + rows)
+    expect run.exit_code == 1 and run.stdout == stdout and run.stderr.contains("incomplete")
+  })
+}
+
+test "a book may be as a spreadsheet saves it, and in Bengali" with scenarios {
+  rows = """
+    2,23:59,4,correct,7,রহিমা,ইলিশ,999.99,1
+    1,00:00,4,land,7,"Das, Gopal",rui,1,
+
+    1,12:00,2,land,8, রহিমা ,rui, 0.01 ,1 3
+    1,12:00,3,land,9,"Das, Gopal",rui,5,
+    1,12:00,3,correct,9,"Das, Gopal",rui,50,1
+    1,12:00,3,correct,9,"Das, Gopal",rui,5.5,1
+    1,13:00,1,land,10,রহিমা,ইলিশ,999.99,
+
+    """
+
+  stdout = """
+    fisher,species,catches,kg
+    রহিমা,ইলিশ,2,1999.98
+    রহিমা,rui,1,0.01
+    "Das, Gopal",rui,1,5.50
+
+    """
+
+  with_tool(() => {
+    saved = "\u{feff}{header}{rows}".replace("\n", "\r\n")
+    expect run_book("--statement --loss 0 --battery 0", saved) == CommandResult { stdout }
+  })
+}
+
+test "a book may have no entries" with scenarios {
+  with_tool(() => {
+    expect run_book("--statement", header)
+      == CommandResult { stdout: "fisher,species,catches,kg\n" }
+    expect run_book("", header).stdout.ends_with("\nEvery phone has the book's 0 catches.\n")
+  })
+}
+
+fn is_refused(run: CommandResult, reason: Str) -> Bool {
+  run.exit_code == 2 and run.stdout == "" and run.stderr.contains(reason)
+}
+
+test "a wrong row is refused, with its line and the reason" with scenarios {
+  landing = header + "1,06:30,2,land,A1,Rahima,ilish,125,\n"
+  correction = "09:00,2,correct,A1,Rahima,ilish,12.5,\n"
+  with_tool(() => {
+    by_another = landing + "1,09:00,1,correct,A1,Rahima,ilish,12.5,\n"
+    expect is_refused(run_book("", by_another), "line 3: only the phone that landed")
+
+    too_late = landing + "2,{correction}1,18:00,2,withdraw,A1,,,,\n"
+    expect is_refused(
+      run_book("--statement", too_late),
+      "line 3: the slip has already been withdrawn",
+    )
+
+    too_fine =
+      header + "1,06:30,2,land,A1,Rahima,ilish,12.5,\n\n1,06:45,2,land,A2,Jamal,rui,3.125,\n"
+    expect is_refused(run_book("", too_fine), "line 4: kg has to be")
+    expect is_refused(run_book("--days 1 --timeline", landing + "2,{correction}"), "line 3: day")
+    expect is_refused(run_book("--phones 2", header + "1,06:30,3,land,A,B,c,1,"), "line 2: phone")
+    expect is_refused(run_book("", landing + "1,\"09:00"), "line 3: a quote isn't closed")
+  })
+}
+
+test "a book that can't be read is refused, and so are options for a made-up day" with scenarios {
+  with_tool(() => {
+    expect is_refused(run_command("--book book.csv"), "no such file")
+    expect is_refused(run_book("", "day,time\n"), "line 1: the header")
+    expect is_refused(run_book("--catches 500", header), "can't be given with --book")
+    expect is_refused(run_book("--missed 1", header), "can't be given with --book")
+
+    scenarios.write_file("book.csv", concat([header, [0xff]]))
+    expect is_refused(run_command("--book book.csv"), "UTF-8")
+  })
+}

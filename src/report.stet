@@ -11,7 +11,7 @@ pub fn summary(outcome: Outcome, day: Day, price: Price) -> Text {
     recoveries(outcome.events, day),
     totals(outcome, day),
     costs(outcome, price),
-    verdict(outcome),
+    verdict(outcome, day),
   ].join("\n")
 }
 
@@ -89,21 +89,25 @@ fn cost_cells(name: Str, usage: Usage, price: Price) -> List<Text> {
   [name, "{usage.texts}", "{usage.lost}", "{usage.longest}", "{price * usage.texts}"]
 }
 
-fn verdict(outcome: Outcome) -> Text {
+fn verdict(outcome: Outcome, day: Day) -> Text {
   ending = if outcome.is_quiet { "The phones fell silent" } else { "Time ran out" }
   var text = "{ending} at {time_text(outcome.ended_at)}.\n"
   if outcome.is_complete() {
-    return text + "Every phone has the day's {catches_text(outcome.recorded.size)}.\n"
+    whose = if day.is_book { "book's" } else { "day's" }
+    catches = day.entries.count(entry => entry.action is :land(_))
+      - day.entries.count(entry => entry.action is :withdraw(_))
+    return text + "Every phone has the {whose} {catches_text(catches)}.\n"
   }
 
+  unrecorded = outcome.unrecorded.map(entry => entry.action.kind())
   for phone in outcome.phones {
-    lacking = kinds_in(outcome.recorded.filter(number => not phone.ledger.has(number)))
+    var lacking = kinds_in(outcome.recorded.filter(number => not phone.ledger.has(number)))
+    if day.is_book { lacking += unrecorded }
     if not lacking.is_empty() {
       text += "Phone {phone.id} still lacks {kinds_text(lacking)}.\n"
     }
   }
 
-  unrecorded = outcome.unrecorded.map(entry => entry.action.kind())
   if not unrecorded.is_empty() {
     text += "Dead batteries kept {kinds_text(unrecorded)} from being recorded.\n"
   }

@@ -59,7 +59,7 @@ test "an unfinished run says what's missing" {
   unrecorded = small_day().entries[..2]
   outcome = Outcome { ..played(Conditions { ..perfect, loss: 100 }), unrecorded }
   expect recoveries(outcome.events, small_day()) == "No catch was recovered by text.\n"
-  expect verdict(outcome) == """
+  expect verdict(outcome, small_day()) == """
     Time ran out at day 2 00:00.
     Phone 1 still lacks 1 catch.
     Phone 2 still lacks 1 catch.
@@ -99,6 +99,15 @@ test "recovered changes are marked, under the record that they change" {
 }
 
 test "an unfinished run says which changes are missing" {
-  expect verdict(played(Conditions { ..perfect, loss: 100 }, day: changed_day()))
+  expect verdict(played(Conditions { ..perfect, loss: 100 }, day: changed_day()), changed_day())
     .contains("Phone 1 still lacks 1 catch, 1 correction and 1 withdrawal.\n")
+}
+
+test "every phone lacks an entry of the book that's still on paper" {
+  outcome = Outcome { ..played(perfect), unrecorded: changed_day().entries[4..] }
+  expect verdict(outcome, Day { ..changed_day(), is_book: true }).lines()[1..] == [
+    "Phone 1 still lacks 1 withdrawal.",
+    "Phone 2 still lacks 1 withdrawal.",
+    "Dead batteries kept 1 withdrawal from being recorded.",
+  ]
 }
