@@ -313,3 +313,19 @@ test "a book that can't be read is refused, and so are options for a made-up day
     expect is_refused(run_command("--book book.csv"), "UTF-8")
   })
 }
+
+test "a book's report lists every fisher that it names, and counts slips not withdrawn"
+    with scenarios {
+  rows = """
+    2,07:15,2,correct,A1,Jamal,rui,12.5,1
+    1,06:30,2,land,A1,Rahima,ilish,125,
+    1,06:40,3,land,B1,Shefali,ilish,4,
+    1,09:00,3,withdraw,B1,,,,4
+    """
+
+  with_tool(() => {
+    run = run_book("", header + rows)
+    expect run.exit_code == 0 and run.stdout.ends_with("\nEvery phone has the book's 1 catch.\n")
+    expect run.stdout.contains("fisher      kg\nJamal    12.50\nRahima    0.00\nShefali   0.00\n")
+  })
+}
