@@ -2,7 +2,7 @@
 //
 // The list only grows, so a size is enough to name a snapshot: snapshot 40 is always the first 40
 // numbers. A phone can answer for any earlier snapshot without having kept a copy of it.
-import ./record { Number, Record }
+import ./record { Fisher, Number, Record, Species }
 import ./tally { Tally }
 import ./version { Part, Rank, Slip, Version }
 
@@ -14,6 +14,15 @@ pub type Ledger {
   // No number is listed twice.
   claim every number: Number {
     @numbers.count(each => each == number) == Int(@held.has(number))
+  }
+  // A slip's rank is the highest that any number gives it.
+  claim every number in @numbers {
+    Part.of(number).rank() <= (@ranks.get(Part.of(number).slip()) else 0)
+  }
+  claim every slip, rank in @ranks {
+    any number in @numbers {
+      Part.of(number).slip() == slip and Part.of(number).rank() == rank
+    }
   }
 
 pub fn Ledger.new() -> Ledger { Ledger {} }
@@ -51,12 +60,31 @@ pub fn Ledger.add_all(edit self, numbers: [Number]) {
 }
 
 // This reads the whole list, so that the order in which versions arrived can't matter.
-pub fn Ledger.tally(self) -> Tally {
-  claim every fisher: record.Fisher {
-    result.total(fisher).units == tally.weight_of(fisher, version.newest_in(@numbers))
+fn Ledger.newest(self) -> List<Version> {
+  // A slip never counts in an older version than the phone has got, or after its withdrawal.
+  claim every each in result { version.is_newest(each, @numbers) }
+  claim every each in result {
+    if version.is_held(:withdrawal(each.slip()), @numbers) { each.landed() is none }
   }
 
-  Tally(version.newest_in(@numbers))
+  // Each slip is there exactly once, so long as nobody has forged a rival to one of its versions.
+  claim if version.has_no_rivals(@numbers) {
+    result.all_distinct(each => each.slip()) and every each: Version {
+      if version.is_newest(each, @numbers) { result.has(each) }
+    }
+  }
+
+  version.newest_in(@numbers)
+}
+
+pub fn Ledger.tally(self) -> Tally {
+  claim every fisher: Fisher {
+    result.total(fisher).units == tally.weight_of(fisher, @newest())
+  }
+
+  claim every key: (Fisher, Species) { tally.is_haul_of(result.hauls.get(key), key, @newest()) }
+
+  Tally(@newest())
 }
 
 test "a repeated catch counts once, and an alike one counts again" {

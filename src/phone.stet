@@ -106,15 +106,33 @@ pub fn Phone.record(edit self, landed: Catch, now: Duration) -> Number? {
 pub fn Phone.correct(edit self, serial: Serial, landed: Catch, now: Duration) -> Version? {
   require 1 <= serial <= @last_serial
 
+  claim if result is some(made) {
+    made is :correction(record, _)
+      and record == Record { phone: @id, serial, landed }
+      and @has_added(made, old @ledger.numbers)
+  } else {
+    (old @ledger).rank(Slip { phone: @id, serial }) >= 100_000
+      and @ledger.numbers == old @ledger.numbers
+  }
+
   index = try Index.of(@ledger.rank(Slip { phone: @id, serial }))
   correction = Version.correction(Record { phone: @id, serial, landed }, index)
   @keep_all(correction.numbers(), now)
+  proof version.correction_is_newest(
+    Record { phone: @id, serial, landed },
+    index,
+    old @ledger.numbers,
+    @ledger.numbers,
+  )
   correction
 }
 
 // Takes a slip that was landed here out of the totals, for good.
 pub fn Phone.withdraw(edit self, serial: Serial, now: Duration) -> Version {
   require 1 <= serial <= @last_serial
+
+  claim result == :withdrawal(Slip { phone: @id, serial })
+  claim version.is_newest(result, @ledger.numbers)
 
   withdrawal = Version.withdrawal(Slip { phone: @id, serial })
   @keep_all(withdrawal.numbers(), now)
@@ -123,6 +141,10 @@ pub fn Phone.withdraw(edit self, serial: Serial, now: Duration) -> Version {
 
 // Keeps a version's numbers. They go in together, so that no snapshot has half of a correction.
 pub fn Phone.keep_all(edit self, numbers: [Number], now: Duration) {
+  claim every other: Number {
+    @ledger.numbers.has(other) == (numbers.has(other) or (old @ledger.numbers).has(other))
+  }
+
   for number in numbers { @keep(number, now) }
 }
 

@@ -105,6 +105,10 @@ pub fn Part.of(number: Number) -> Part {
   :withdrawal(Slip.of(number - withdrawals_start))
 }
 
+// So no two parts have the same number, and no two numbers say the same thing.
+pub proof fn part_reads_back(part: Part) { claim Part.of(part.number()) == part }
+pub proof fn number_reads_back(number: Number) { claim Part.of(number).number() == number }
+
 pub fn Part.slip(self) -> Slip {
   match self {
     :landing(record) => slip_of(record)
@@ -144,6 +148,26 @@ pub spec fn is_held(version: Version, numbers: [Number]) -> Bool {
   }
 }
 
+// A correction's numbers can't complete any other version, unless half of one had its place.
+pub proof fn correction_is_newest(record: Record, index: Index, before: [Number], after: [Number]) {
+  spec made = Version.correction(record, index)
+
+  require every number in before {
+    if Part.of(number).slip() == made.slip() { Part.of(number).rank() < made.rank() }
+  }
+
+  require every number: Number {
+    after.has(number) == (before.has(number) or made.numbers().has(number))
+  }
+
+  claim is_newest(made, after) and not is_held(made, before)
+  claim every other: Version {
+    if other != made { is_held(other, after) == is_held(other, before) }
+  }
+
+  prove every part: Part { Part.of(part.number()) == part } by { part_reads_back(part) }
+}
+
 // Whether it has got this version, and no newer one of the same slip.
 pub spec fn is_newest(version: Version, numbers: [Number]) -> Bool {
   is_held(version, numbers) and every other: Version {
@@ -151,14 +175,71 @@ pub spec fn is_newest(version: Version, numbers: [Number]) -> Bool {
   }
 }
 
+// Whether two versions compete for the same place in a slip's history. No phone makes two that do.
+pub spec fn are_level(one: Version, other: Version) -> Bool {
+  one.slip() == other.slip() and one.rank() == other.rank()
+}
+
+pub spec fn has_no_rivals(numbers: [Number]) -> Bool {
+  every one: Version {
+    every other: Version {
+      if is_held(one, numbers) and is_held(other, numbers) and are_level(one, other) {
+        one == other
+      }
+    }
+  }
+}
+
 // The versions that these numbers stand for, whatever their order.
 pub fn all_in(numbers: [Number]) -> List<Version> {
+  claim every version in result { is_held(version, numbers) }
+  claim every version: Version {
+    if is_held(version, numbers) {
+      any found in result {
+        found == version or version is :correction(_, _) and are_level(found, version)
+      }
+    }
+  }
+
+  claim if numbers.all_distinct(number => number) { result.all_distinct(version => version) }
+
+  weights = weights_in(numbers)
+  proof found_once(numbers, weights)
+  numbers.filter_map(number => Part.of(number).version(weights))
+}
+
+// Each version is found from just one of its numbers.
+proof fn found_once(numbers: [Number], weights: Map<(Slip, Index), Weight>) {
+  spec found = numbers.filter_map(number => Part.of(number).version(weights))
+  claim if numbers.all_distinct(number => number) { found.all_distinct(version => version) }
+
+  last = numbers.last() else return
+  rest = numbers[..numbers.size - 1]
+  found_once(rest, weights)
+  prove numbers == rest + [last]
+  prove every number in rest {
+    if Part.of(number).version(weights) is some(version)
+        and Part.of(last).version(weights) == version {
+      number == last
+    }
+  } by {
+    number_reads_back(number)
+    number_reads_back(last)
+  }
+}
+
+fn weights_in(numbers: [Number]) -> Map<(Slip, Index), Weight> {
+  claim every key, weight in result { numbers.has(Part.weight(key.0, key.1, weight).number()) }
+  claim every number in numbers {
+    if Part.of(number) is :weight(slip, index, _) { result.has((slip, index)) }
+  }
+
   var weights = Map<(Slip, Index), Weight>()
   for number in numbers {
     if Part.of(number) is :weight(slip, index, weight) { weights[(slip, index)] = weight }
   }
 
-  numbers.filter_map(number => Part.of(number).version(weights))
+  weights
 }
 
 // A correction is found from its names, so its weight stands for nothing by itself.
@@ -174,15 +255,38 @@ fn Part.version(self, weights: Map<(Slip, Index), Weight>) -> Version? {
   }
 }
 
-// The newest version of each slip. Only slips that have changed need an entry in the map.
+// The newest version of each slip.
 pub fn newest_in(numbers: [Number]) -> List<Version> {
-  var versions = all_in(numbers), newest = Map<Slip, Rank>()
-  for version in versions {
-    if version.rank() > (newest.get(version.slip()) else 0) {
-      newest[version.slip()] = version.rank()
+  claim every version in result { is_newest(version, numbers) }
+  claim every version: Version {
+    if is_newest(version, numbers) {
+      any found in result {
+        found == version or version is :correction(_, _) and are_level(found, version)
+      }
     }
   }
 
-  versions.retain(version => version.rank() == (newest.get(version.slip()) else 0))
+  claim if numbers.all_distinct(number => number) { result.all_distinct(version => version) }
+
+  var versions = all_in(numbers)
+  highest = highest_ranks(versions)
+  versions.retain(version => version.rank() == (highest.get(version.slip()) else 0))
   versions
+}
+
+// Slips that have never changed are left out, which is most of them.
+fn highest_ranks(versions: [Version]) -> Map<Slip, Rank> {
+  claim every version in versions { version.rank() <= (result.get(version.slip()) else 0) }
+  claim every slip, rank in result {
+    any version in versions { version.slip() == slip and version.rank() == rank }
+  }
+
+  var highest = Map<Slip, Rank>()
+  for version in versions {
+    if version.rank() > (highest.get(version.slip()) else 0) {
+      highest[version.slip()] = version.rank()
+    }
+  }
+
+  highest
 }
