@@ -45,9 +45,7 @@ pub fn Tally.new(newest: [Version]) -> Tally {
   claim every key: (Fisher, Species) { is_haul_of(result.hauls.get(key), key, newest) }
 
   var tally = Tally {}
-  for at, version in newest {
-    invariant every key: (Fisher, Species) { is_haul_of(tally.hauls.get(key), key, newest[..at]) }
-
+  for version in newest {
     landed = version.landed() else continue
     tally.totals.get_or_insert(landed.fisher, 0) += landed.weight.units
     edit haul = tally.hauls.get_or_insert((landed.fisher, landed.species), Haul {})

@@ -216,14 +216,12 @@ proof fn found_once(numbers: [Number], weights: Map<(Slip, Index), Weight>) {
   last = numbers.last() else return
   rest = numbers[..numbers.size - 1]
   found_once(rest, weights)
-  prove numbers == rest + [last]
   prove every number in rest {
     if Part.of(number).version(weights) is some(version)
         and Part.of(last).version(weights) == version {
       number == last
     }
   } by {
-    number_reads_back(number)
     number_reads_back(last)
   }
 }
