@@ -11,6 +11,8 @@ Build it with `stet build`, and then:
     tmp/main                                    # 4 phones, 500 catches, a fifth of the texts lost
     tmp/main --timeline                         # also lists every text and dead battery
     tmp/main --limit 70 --loss 50 --battery 10  # shorter texts, on a worse day
+    tmp/main --book book.csv                    # plays your own entries
+    tmp/main --book book.csv --statement        # the figures to pay by, as CSV
     tmp/main --help                             # all the options
 
 The first of those prints this, with rows left out at each `...`:
@@ -33,12 +35,39 @@ The first of those prints this, with rows left out at each `...`:
     The phones fell silent at day 2 02:44.
     Every phone has the day's 500 catches.
 
-The catches are made up from `--seed`. The exit code is 0 if every phone ends with every catch, 1
-if time ran out first, and 2 for options that can't be run.
+Without a book, the catches are made up from `--seed`. The exit code is 0 if every phone ends with
+every catch and every change, 1 if time ran out first, and 2 for options or a book that can't be
+run.
+
+## Your own book
+
+`--book` takes UTF-8 CSV as a spreadsheet saves it, and can't be given with `--catches` or
+`--missed`.
+
+    day,time,phone,action,slip,fisher,species,kg,missed_by
+    1,06:30,2,land,A1,Rahima,ilish,125,1 3
+    1,09:00,2,correct,A1,Rahima,ilish,12.5,
+    2,07:15,2,withdraw,A1,,,,
+
+- `day` is 1 to `--days`, `time` 00:00 to 23:59, and `phone` 1 to `--phones`. Entries play in time
+  order, and ties in file order.
+- `land` records a new slip, `correct` replaces its fisher, species and weight, and `withdraw` takes
+  it out for good. Only the phone that landed a slip may change it.
+- `kg` is 0.01 to 999.99. A book may name 10,000 fishers and 100 species, which are compared
+  exactly.
+- `missed_by` lists the other phones that miss the entry's free copy, and so need texts.
+
+A book that breaks a rule is refused, with the line and the reason. The report marks each recovered
+`correction` and `withdrawal` in a last column.
+
+`--statement`, with or without a book, prints `fisher,species,catches,kg` in place of the report,
+for the catches that count on the office's phone. If time ran out, standard error says `incomplete`.
 
 ## How it works
 
 A record number holds a whole catch in its digits, and a phone's list is the roots of a polynomial.
+Changes are numbers too: two for a correction, and one for a withdrawal. So a list only grows, and
+a phone's totals come from the newest version of each slip in it.
 
 1. A phone with news texts its partner some evaluations modulo 2^61 - 1. Thirteen fit in 160
    characters, and each text names the snapshot of the list that they came from.
@@ -53,6 +82,7 @@ default run is instant, and `--catches 50000`, which recovers 4,600, takes about
 
 To read the code, start at src/phone.stet, which is one node, and src/link.stet, which has its
 rules. src/sketch.stet solves, src/wire.stet writes the texts and src/simulation.stet runs the day.
+src/version.stet has the changes, and src/book.stet reads a book.
 
 ## What's proved, and what isn't
 
@@ -69,24 +99,31 @@ These are the rules in NOTES.md. A proof covers the calls that return.
 3. **Spare checks.** Every solution is checked at run time. Proved: texts change a list only by a
    solution that matches every evaluation collected, and that was found without seeing two of them.
    Only tested: that enough evaluations give a solution, and that it's the right one.
-4. **Totals.** Proved: no record number is in a list twice, a number reads back as its catch, and a
-   fisher's total is the sum of their listed catches. Each landing that a phone records gets a new
-   number with that phone's id in it. So it adds its weight to its fisher's total, however like an
-   earlier catch it is. A landing is only refused once the 99,999 serial numbers are used up. Only
-   tested: that the simulation gives each phone its own id, and printing the totals.
-5. **Nothing lost or made up.** Proved: a phone never drops a catch, and no text can crash the code
-   that decodes it. That no catch is made up is only tested, and rests on chance: a wrong solution
-   would have to match two 61-bit spares. That a checksum turns away damaged texts is only tested,
-   and nothing stops a forged one.
+4. **Totals.** Proved: no record number is in a list twice, and a number reads back as its catch or
+   change. A fisher's total, and their catches and weight of each species, add up the versions that
+   rule 7 counts. Each landing that a phone records gets a new number with that phone's id in it,
+   and is the newest version of its slip, however like an earlier catch it is. A phone only refuses
+   a landing once the 99,999 serial numbers are used up. Only tested: that the simulation gives each
+   phone its own id, and printing the totals and the statement.
+5. **Nothing lost or made up.** Proved: a phone never drops a catch or a change, and no text can
+   crash the code that decodes it. That no catch is made up is only tested, and rests on chance: a
+   wrong solution would have to match two 61-bit spares. That a checksum turns away damaged texts is
+   only tested, and nothing stops a forged one.
 6. **Agreement, and then silence.** Proved, of one link: it confirms only a snapshot that it has
    solved, and solving adds all of the solution's catches. It believes that its partner holds a
    catch only if the partner confirmed a snapshot with it, or it was in a solution of the partner's
    list. That the phones do end up agreeing and fall silent is only tested, on generated runs in
    which several phones act at once, batteries die, and texts are lost, repeated and reordered.
+7. **Versions.** Proved: a phone never counts a version of a slip if it has got a newer one, or the
+   withdrawal. It counts the newest exactly once, so long as it doesn't hold two different versions
+   for the same place in a slip's history, which would take a forged text or a replaced phone. A
+   correction or withdrawal that a phone makes is of a slip with its own id, and becomes that slip's
+   newest version. Only tested: that a correction's two numbers always arrive together, and that a
+   row of the book changes the slip that it names.
 
 Of the cost, this much is proved for one link: each batch of evaluations starts at the point where
 the last one ended, and is of the snapshot in the latest offer. That a phone keeps its links, and
 that a request gets as many evaluations as it still lacks, is only tested.
 
-The rest is only tested: what a dead battery stops and wipes, the waits, the options, the bill and
-the report.
+The rest is only tested: reading and refusing a book, what a dead battery stops and wipes, the
+waits, the options, the bill and the report.
