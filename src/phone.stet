@@ -115,6 +115,13 @@ pub fn Phone.correct(edit self, serial: Serial, landed: Catch, now: Duration) ->
       and @ledger.numbers == old @ledger.numbers
   }
 
+  // No earlier version of the slip still counts beside it.
+  claim every earlier: Version {
+    if result is some(made) and earlier != made and earlier.slip() == made.slip() {
+      not version.is_newest(earlier, @ledger.numbers)
+    }
+  }
+
   index = try Index.of(@ledger.rank(Slip { phone: @id, serial }))
   correction = Version.correction(Record { phone: @id, serial, landed }, index)
   @keep_all(correction.numbers(), now)
