@@ -1,13 +1,12 @@
 # Notes
 
 ## Open questions about the spec
-- **Is a row of nothing but commas a blank line?** It's taken to be, since that's how a spreadsheet
-  saves an empty row. For the same reason `6:30` is read as `06:30`.
-- **Does `--statement` replace the timeline too?** It's taken to replace only the report, so with
-  `--timeline` the timeline comes first, and the output as a whole isn't CSV.
+- **What if `--limit` has no room for the tag?** The shortest useful text is 28 characters, so with
+  `--tag PADMA` it's 34. Under a lower limit, a text would have to break rule 1 or rule 8. So those
+  options are refused with exit code 2, and the message gives the limit that the tag needs.
 
 ## Rules that must always hold
-1. No text is longer than the character limit.
+1. No text is longer than the character limit, counting any tag and its space.
 2. Evaluations from different snapshots are never combined.
 3. A solution that fails its spare checks is never applied.
 4. Each catch counts exactly once in its fisher's total, however often it's sent, until it's
@@ -17,6 +16,7 @@
    those of the corrected book, and then the texting stops.
 7. At every moment, each phone counts a slip once at most, in the newest version that it has got,
    and never after getting its withdrawal.
+8. With a tag, every text that a phone sends begins with the tag and one space.
 
 ## Other rules
 - A record has room for 99 phones, 99,999 landings on each, 10,000 fishers, 100 species and
@@ -27,8 +27,12 @@
 - Texts have a checksum but no signature, so a forged one is believed.
 - A phone can't be wiped, or replaced by one with its id.
 - The waits below are fixed, and suit texts that take minutes.
-- The limit is at least 28 characters, which holds one evaluation. However high it is, no text is
-  longer than 1,000 characters.
+- The limit has to leave 28 characters after any tag and its space, which holds one evaluation.
+  However high it is, no text is longer than 1,000 characters, tag included.
+- A tag takes room from the evaluations, so a run may need more texts. The report's figure for
+  texting the whole list is for tagged texts too.
+- A phone with a tag ignores a text that doesn't begin with exactly that tag and one space. A phone
+  with no tag ignores tagged texts.
 - Each text sent costs one price, whatever its length, even if it's lost. A copy that the network
   repeats is free.
 - A phone with news offers it after a quiet hour, or after 12 hours if no hour is quiet. The office
@@ -55,8 +59,10 @@
   Every change reaches every phone, even one that a later change has replaced.
 - In a book, numbers are plain digits, with no sign or exponent, and `1.500` has too many decimals.
   Tabs around a cell are dropped as spaces are, and so are spaces just inside its quotes.
+- A row of nothing but commas is a blank line, and `6:30` is read as `06:30`.
 - A refusal names the first row that's wrong in itself, or else the first that can't be played. A
   row that spans lines is named by its first, unless its quotes go wrong on a later one.
 - A recovered change is listed under the record of the landing that it changes.
 - With a book, an entry that a dead battery kept on paper counts as lacking on every phone.
+- With `--timeline`, the timeline comes before the statement, so the output as a whole isn't CSV.
 - The statement has names just as the book wrote them, even one that looks like a formula.
