@@ -3,7 +3,7 @@
 import ./phone { Sms }
 import ./record { PhoneId }
 import ./simulation { Event }
-import ./wire { Limit }
+import ./wire { Format }
 
 pub type Taka = Decimal(2)
 pub type Price = Taka where 0 <= it <= 1_000_000
@@ -24,8 +24,8 @@ pub fn usage(events: [Event], is_sender: fn(PhoneId) -> Bool) -> Usage {
 }
 
 // For comparison: the texts that it takes to send every record number once over each link.
-pub fn texts_for_whole_lists(catches: Size, links: Size, limit: Limit) -> Int {
-  links * catches.ceil_div(wire.values_per_text(limit))
+pub fn texts_for_whole_lists(catches: Size, links: Size, format: Format) -> Int {
+  links * catches.ceil_div(wire.values_per_text(format))
 }
 
 test "a lost text is paid for, and a repeated one is paid for once" {
@@ -43,7 +43,7 @@ test "a lost text is paid for, and a repeated one is paid for once" {
 }
 
 test texts_for_whole_lists {
-  0, 3, 160  => 0
-  13, 3, 160 => 3
-  14, 3, 160 => 6
+  0, 3, Format { limit: 160 }  => 0
+  13, 3, Format { limit: 160 } => 3
+  14, 3, Format { limit: 160 } => 6
 }

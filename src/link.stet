@@ -9,7 +9,7 @@ import ./collection { Collection }
 import ./ledger { Ledger }
 import ./record { Number }
 import ./sketch { Point }
-import ./wire { Batch, Limit, Message, Request, Snapshot }
+import ./wire { Batch, Format, Message, Request, Snapshot }
 
 // Time is free and texts aren't, so an answer waits for the rest of a batch to arrive.
 const answer_wait = 15m
@@ -21,7 +21,7 @@ const longest_retry_wait = 8h
 const most_pauses_to_wait = 12
 
 pub type Link {
-  limit: Limit,
+  format: Format,
   pause: Duration,                       // How long things have to be quiet before an offer.
   pub readonly confirmed: Snapshot = 0,  // The partner holds this snapshot of ours.
   solved: Snapshot = 0,                  // We hold this snapshot of the partner's.
@@ -49,10 +49,10 @@ type Memory { answer_at: Duration? = none, heard_at: Duration = 0s, offer: Offer
 
 type Offer = not_needed | waiting(since: Duration) | sent(at: Duration, retry_wait: Duration)
 
-pub fn Link.new(limit: Limit, pause: Duration) -> Link {
+pub fn Link.new(format: Format, pause: Duration) -> Link {
   claim result.confirmed == 0 and result.solved == 0
 
-  Link { limit, pause }
+  Link { format, pause }
 }
 
 pub fn Link.lose_memory(edit self) { @memory = Memory {} }
@@ -169,7 +169,7 @@ pub fn Link.offer(edit self, ledger: Ledger, changed_at: Duration, now: Duration
 
   // A retry uses new points, so it still helps if only the answer was lost.
   @offered = ledger.size()
-  :values(@evaluate(ledger, @offered, wire.values_per_text(@limit)))
+  :values(@evaluate(ledger, @offered, wire.values_per_text(@format)))
 }
 
 // Answers the partner's offer, if that's due, and adds the catches that it reveals.
@@ -221,7 +221,7 @@ pub fn Link.answer(edit self, edit ledger: Ledger, now: Duration) -> Message? {
 }
 
 fn Link.ask_for_more(edit self, our_size: Size) -> Message? {
-  request = @collection.request(our_size, wire.values_per_text(@limit)) else {
+  request = @collection.request(our_size, wire.values_per_text(@format)) else {
     @collection = Collection()  // It's spoiled. The partner's retry will start a new one.
     return none
   }

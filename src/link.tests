@@ -1,5 +1,9 @@
 // One end of a link, with a clock of its own.
-type End { link: Link = Link(160, 1h), ledger: Ledger = Ledger(), now: Duration = 0s }
+type End {
+  link: Link = Link(Format { limit: 160 }, 1h),
+  ledger: Ledger = Ledger(),
+  now: Duration = 0s,
+}
 
 fn holding(low: Number, high: Number) -> End {
   var end = End {}

@@ -11,7 +11,7 @@ import ./report
 import ./simulation { Setup }
 import ./statement
 import ./timeline
-import ./wire { Limit }
+import ./wire { Format, Limit }
 
 type CatchCount = Int where 0 <= it <= record.max_phones * record.max_serial
 type Days = Int where it >= 1
@@ -48,7 +48,7 @@ Options is cli.Cli {
 fn Options.setup(self) -> Setup {
   Setup {
     phones: @phones,
-    limit: @limit,
+    format: Format { limit: @limit },
     conditions: Conditions { loss: @loss, repeats: @repeats, max_delay: @delay },
     battery: @battery,
     recharge: @recharge,

@@ -50,7 +50,7 @@ test "the limit and the price reach the bill" with scenarios {
 test "each option reaches the simulation" with scenarios {
   setup = Setup {
     phones: 3,
-    limit: 70,
+    format: Format { limit: 70 },
     conditions: Conditions { loss: 40, repeats: 30, max_delay: 45m },
     battery: 15,
     recharge: 4h,

@@ -6,13 +6,13 @@ import ./ledger { Ledger }
 import ./link { Link }
 import ./record { Catch, Number, PhoneId, Record, Serial }
 import ./version { Index, Slip, Version }
-import ./wire { Limit, Message }
+import ./wire { Format, Message }
 
 pub data Sms { from: PhoneId, to: PhoneId, body: Text }
 
 pub type Phone {
   pub readonly id: PhoneId,
-  pub readonly limit: Limit,
+  pub readonly format: Format,
   pub readonly ledger: Ledger = Ledger(),
   last_serial: Serial = 0,
   changed_at: Duration = 0s,
@@ -20,7 +20,7 @@ pub type Phone {
 }
   // A catch is never dropped or moved, so a snapshot always means the same catches.
   claim every method { @ledger.numbers.starts_with(old @ledger.numbers) }
-  claim every method { @id == old @id and @limit == old @limit }
+  claim every method { @id == old @id and @format == old @format }
   // Only landings use up serial numbers, and not even a dead battery frees one to be used again.
   claim every method except [record] { @last_serial == old @last_serial }
   // What's collected from a partner describes one snapshot of its ledger. `receive` says the same.
@@ -53,15 +53,15 @@ spec fn Phone.has_added(self, added: Version, before: [Number]) -> Bool {
     }
 }
 
-pub fn Phone.new(id: PhoneId, partners: [PhoneId], limit: Limit) -> Phone {
-  claim result.id == id and result.limit == limit and result.ledger.numbers.is_empty()
+pub fn Phone.new(id: PhoneId, partners: [PhoneId], format: Format) -> Phone {
+  claim result.id == id and result.format == format and result.ledger.numbers.is_empty()
   claim result.last_serial == 0
   claim every partner: PhoneId { result.has_one_snapshot(partner, []) }
 
   // The lower number waits longer. That keeps two offers from crossing, and lets the office hear
   // from everyone before it passes the news on.
-  links = Map.of(partners, partner => (partner, Link(limit, if id < partner { 2h } else { 1h })))
-  Phone { id, limit, links }
+  links = Map.of(partners, partner => (partner, Link(format, if id < partner { 2h } else { 1h })))
+  Phone { id, format, links }
 }
 
 // Records a catch that was landed here. Returns none if the serial numbers have run out.
@@ -174,7 +174,7 @@ pub fn Phone.is_idle(self) -> Bool { @links.all((_, link) => link.is_idle(@ledge
 
 // A damaged text, or one from a stranger, is ignored.
 pub fn Phone.receive(edit self, from: PhoneId, body: Str, now: Duration) -> List<Sms> {
-  claim every sms in result { sms.body.size <= @limit }
+  claim every sms in result { sms.body.size <= @format.limit }
   claim every sms in result {
     sms.from == @id and is_text_true_of(sms.body, @ledger.numbers)
   }
@@ -200,12 +200,12 @@ pub fn Phone.receive(edit self, from: PhoneId, body: Str, now: Duration) -> List
   message = wire.decode(body) else return []
   edit link = @links.get(from) else return []
   reply = link.receive(message, @ledger, now)
-  texts_for(reply, @id, from, @limit)
+  texts_for(reply, @id, from, @format)
 }
 
 // Does whatever has come due.
 pub fn Phone.tick(edit self, now: Duration) -> List<Sms> {
-  claim every sms in result { sms.body.size <= @limit }
+  claim every sms in result { sms.body.size <= @format.limit }
   claim every sms in result {
     sms.from == @id and is_text_true_of(sms.body, @ledger.numbers)
   }
@@ -215,16 +215,19 @@ pub fn Phone.tick(edit self, now: Duration) -> List<Sms> {
   var texts = List<Sms>()
   for partner, edit link in @links {
     size_before = @ledger.size()
-    texts.append(texts_for(link.answer(edit @ledger, now), @id, partner, @limit))
+    texts.append(texts_for(link.answer(edit @ledger, now), @id, partner, @format))
     if @ledger.size() > size_before { @changed_at = now }
-    texts.append(texts_for(link.offer(@ledger, @changed_at, now), @id, partner, @limit))
+    texts.append(texts_for(link.offer(@ledger, @changed_at, now), @id, partner, @format))
   }
 
   texts
 }
 
-fn texts_for(message: Message?, from: PhoneId, to: PhoneId, limit: Limit) -> List<Sms> {
-  claim every sms in result { sms.body.size <= limit and sms.from == from and sms.to == to }
+fn texts_for(message: Message?, from: PhoneId, to: PhoneId, format: Format) -> List<Sms> {
+  claim every sms in result {
+    sms.body.size <= format.limit and sms.from == from and sms.to == to
+  }
+
   claim if message is none { result.is_empty() }
   claim every numbers: List<Number> {
     if message is some(whole) and link.is_true_of(whole, numbers) {
@@ -232,5 +235,5 @@ fn texts_for(message: Message?, from: PhoneId, to: PhoneId, limit: Limit) -> Lis
     }
   }
 
-  wire.encode(message else return [], limit).map(body => Sms { from, to, body })
+  wire.encode(message else return [], format).map(body => Sms { from, to, body })
 }

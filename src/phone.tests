@@ -1,4 +1,5 @@
 const hilsa = Catch { fisher: 1, species: 0, weight: 2.50 }
+const plain = Format { limit: 160 }
 
 // Each of these is something that the network, a battery or a fisher might do next.
 type Id = Int where 1 <= it <= 3
@@ -25,8 +26,8 @@ type World {
   now: Duration = 0s,
 }
 
-fn World.new(limit: Limit) -> World {
-  World { phones: [Phone(1, [2, 3], limit), Phone(2, [1, 3], limit), Phone(3, [1, 2], limit)] }
+fn World.new(format: Format) -> World {
+  World { phones: [Phone(1, [2, 3], format), Phone(2, [1, 3], format), Phone(3, [1, 2], format)] }
 }
 
 fn World.deliver(edit self, sms: Sms) {
@@ -109,7 +110,7 @@ fn World.is_counted_rightly(self, phone: Phone) -> Bool {
 // Nothing is made up or miscounted, no text is too long, and no phone wrongly believes that a
 // partner is up to date.
 fn World.is_sound(self) -> Bool {
-  @in_flight.all(sms => sms.body.char_count() <= @phones[0].limit) and @phones.all(phone => {
+  @in_flight.all(sms => sms.body.char_count() <= @phones[0].format.limit) and @phones.all(phone => {
     numbers = phone.ledger.numbers
     @is_counted_rightly(phone) and phone.links.all((partner, link) => {
       numbers[..link.confirmed].all(number => @phones[partner - 1].ledger.has(number))
@@ -118,7 +119,7 @@ fn World.is_sound(self) -> Bool {
 }
 
 test "whatever happens first, the phones end with the right totals and fall silent" (steps: Steps) {
-  var world = World(each(28, 70))
+  var world = World(Format { limit: each(28, 70) })
   for step in steps {
     world.apply(step)
     expect world.is_sound()
@@ -137,7 +138,7 @@ test "whatever happens first, the phones end with the right totals and fall sile
 }
 
 test "a stranger's text and a damaged one get no answer" {
-  var sender = Phone(2, [1], 160), office = Phone(1, [2], 160)
+  var sender = Phone(2, [1], plain), office = Phone(1, [2], plain)
   _ = sender.record(hilsa, 0s)
   offer = (sender.tick(0s) + sender.tick(1h))[0].body
   expect office.receive(3, offer, 1h).is_empty() and office.receive(2, offer[1..], 1h).is_empty()
@@ -148,7 +149,7 @@ test "a stranger's text and a damaged one get no answer" {
 }
 
 test "on a day with no pause, two phones' offers don't cross" {
-  var boat = Phone(2, [1], 160), office = Phone(1, [2], 160), texts = List<Sms>()
+  var boat = Phone(2, [1], plain), office = Phone(1, [2], plain), texts = List<Sms>()
   for hour in 0..=12 {
     now = 1h * hour
     office.keep(boat.record(hilsa, now) else panic("out of serials"), now)
@@ -159,7 +160,7 @@ test "on a day with no pause, two phones' offers don't cross" {
 }
 
 test "a second copy of a catch doesn't count, or hold an offer back" {
-  var phone = Phone(2, [1], 160)
+  var phone = Phone(2, [1], plain)
   number = phone.record(hilsa, 0s) else panic("out of serials")
   expect phone.tick(0s).is_empty()
   phone.keep(number, 59m)
@@ -167,15 +168,15 @@ test "a second copy of a catch doesn't count, or hold an offer back" {
 }
 
 test "a phone doesn't offer a confirmed catch again after a dead battery" {
-  var phone = Phone(2, [1], 160)
+  var phone = Phone(2, [1], plain)
   _ = phone.record(hilsa, 0s)
-  expect phone.receive(1, wire.encode(:holds(1), 160)[0], 0s).is_empty()
+  expect phone.receive(1, wire.encode(:holds(1), plain)[0], 0s).is_empty()
   phone.lose_power()
   expect phone.tick(1h).is_empty() and phone.tick(24h).is_empty()
 }
 
 test "a serial number is never used twice" {
-  var phone = Phone(2, [], 160)
+  var phone = Phone(2, [], plain)
   phone.last_serial = 99_998
   phone.lose_power()
   expect phone.record(hilsa, 0s) == 2_99999_0001_00_00250
@@ -183,7 +184,7 @@ test "a serial number is never used twice" {
 }
 
 test "a landing counts even if an earlier phone with this id gave its number to an alike catch" {
-  var earlier = Phone(2, [], 160), phone = Phone(2, [], 160)
+  var earlier = Phone(2, [], plain), phone = Phone(2, [], plain)
   for _ in 0..2 {
     phone.keep(earlier.record(hilsa, 0s) else panic("out of serials"), 0s)
   }
@@ -193,13 +194,13 @@ test "a landing counts even if an earlier phone with this id gave its number to 
 }
 
 test "a landing counts even if an earlier phone with this id withdrew the next slip" {
-  var phone = Phone(2, [], 160)
+  var phone = Phone(2, [], plain)
   phone.keep_all(Version.withdrawal(Slip { phone: 2, serial: 1 }).numbers(), 0s)
   expect phone.record(hilsa, 0s) == 2_00002_0001_00_00250 and phone.ledger.tally().total(1) == 2.50
 }
 
 test "a slip can be corrected back to what it was, but not once it's withdrawn" {
-  var phone = Phone(2, [], 160)
+  var phone = Phone(2, [], plain)
   _ = phone.record(hilsa, 0s)
   for weight in [record.Kg.units(900), hilsa.weight, record.Kg.units(900)] {
     expect phone.correct(1, Catch { ..hilsa, weight }, 0s) is not none
@@ -211,7 +212,7 @@ test "a slip can be corrected back to what it was, but not once it's withdrawn" 
 }
 
 test "a slip can be withdrawn after the last serial number and its last correction" {
-  var phone = Phone(2, [], 160)
+  var phone = Phone(2, [], plain)
   phone.last_serial = 99_998
   last = Record.of(phone.record(hilsa, 0s) else panic("out of serials"))
   phone.keep_all(Version.correction(last, 99_998).numbers(), 0s)

@@ -78,7 +78,7 @@ fn costs(outcome: Outcome, price: Price) -> Text {
 
   rows.push(cost_cells("all", bill.usage(outcome.events, _ => true), price))
   links = outcome.phones.size - 1
-  whole = bill.texts_for_whole_lists(outcome.recorded.size, links, outcome.office().limit)
+  whole = bill.texts_for_whole_lists(outcome.recorded.size, links, outcome.office().format)
   "Message costs\n"
     + unicode.format_table(rows, [:left, :right, :right, :right, :right])
     + "Texting the whole list to each phone would take {whole.with_noun("text")}, "

@@ -2,6 +2,7 @@ import ./landings { Entry, PhoneCount }
 import ./network { Conditions }
 import ./record { Catch }
 import ./simulation { Setup }
+import ./wire { Format }
 
 const perfect = Conditions { loss: 0, repeats: 0, max_delay: 0s }
 
@@ -19,7 +20,8 @@ fn small_day() -> Day {
 }
 
 fn played(conditions: Conditions, phones: PhoneCount = 2, day: Day = small_day()) -> Outcome {
-  setup = Setup { phones, limit: 160, conditions, battery: 0, recharge: 0s, deadline: 24h, seed: 1 }
+  format = Format { limit: 160 }
+  setup = Setup { phones, format, conditions, battery: 0, recharge: 0s, deadline: 24h, seed: 1 }
 
   simulation.run(setup, day.entries)
 }

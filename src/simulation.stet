@@ -4,13 +4,13 @@ import ./landings { Action, Entry, PhoneCount }
 import ./network { Conditions, Fate, Network, Percent, Wait }
 import ./phone { Phone, Sms }
 import ./record { Number, PhoneId }
-import ./wire { Limit }
+import ./wire { Format }
 
 const office_id: PhoneId = 1
 
 pub data Setup {
   phones: PhoneCount,
-  limit: Limit,
+  format: Format,
   conditions: Conditions,
   battery: Percent,  // How often a phone dies in 100 hours of use, on average.
   recharge: Wait,
@@ -49,10 +49,10 @@ type World {
   events: List<Event> = [],
   now: Duration = 0s,
 }
-  claim every phone in @phones { phone.limit == @setup.limit }
+  claim every phone in @phones { phone.format == @setup.format }
 
 pub fn run(setup: Setup, entries: [Entry]) -> Outcome {
-  claim before Network.send(_, sms, _) { sms.body.size <= setup.limit }
+  claim before Network.send(_, sms, _) { sms.body.size <= setup.format.limit }
 
   var world = World(setup), to_come = entries
   while world.now < setup.deadline and not (to_come.is_empty() and world.is_quiet()) {
@@ -78,8 +78,8 @@ pub fn Outcome.is_complete(self) -> Bool {
 
 fn World.new(setup: Setup) -> World {
   others = List<PhoneId>.filled_by(setup.phones - 1, i => office_id + 1 + i)
-  var phones: List<Phone> = [Phone(office_id, others, setup.limit)]
-  for id in others { phones.push(Phone(id, [office_id], setup.limit)) }
+  var phones: List<Phone> = [Phone(office_id, others, setup.format)]
+  for id in others { phones.push(Phone(id, [office_id], setup.format)) }
 
   // Each kind of chance has its own stream, so that changing one doesn't reshuffle the others.
   network = Network(setup.conditions, random.stream(setup.seed, 1))

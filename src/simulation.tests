@@ -1,6 +1,6 @@
 const calm = Setup {
   phones: 3,
-  limit: 160,
+  format: Format { limit: 160 },
   conditions: Conditions { loss: 0, repeats: 0, max_delay: 10m },
   battery: 0,
   recharge: 2h,
@@ -67,8 +67,9 @@ test "through lost texts and dead batteries, every phone gets the day's totals" 
   extra_room: u8,
 ) {
   limit = 28 + Int(extra_room)
+  format = Format { limit }
   conditions = Conditions { loss, repeats, max_delay: 1m * Int(delay_minutes) }
-  setup = Setup { phones, limit, conditions, battery, recharge: 1h, deadline: 24h * 365, seed }
+  setup = Setup { phones, format, conditions, battery, recharge: 1h, deadline: 24h * 365, seed }
   day = day_for(setup, count, missed)
   outcome = run(setup, day)
 

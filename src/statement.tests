@@ -3,6 +3,7 @@ import ./network { Conditions, Percent }
 import ./record { Catch, Record }
 import ./simulation { Setup }
 import ./version { Version }
+import ./wire { Format }
 
 test "rows follow the lists of names, and only cells that need it are quoted" {
   catches: List<Catch> = [
@@ -85,7 +86,8 @@ fn modeled(lines: [Line], has_got: fn(Line) -> Bool) -> Text {
 }
 
 fn setup_for(conditions: Conditions, battery: Percent, days: Int, seed: Int) -> Setup {
-  Setup { phones: 3, limit: 70, conditions, battery, recharge: 2h, deadline: 24h * days, seed }
+  format = Format { limit: 70 }
+  Setup { phones: 3, format, conditions, battery, recharge: 2h, deadline: 24h * days, seed }
 }
 
 test "with no texts, each phone counts the last copy that it got of each slip" (lines: Lines) {

@@ -41,7 +41,8 @@ test "each kind of text is put into words, with what became of it" {
     :holds(9),
   ]
 
-  texts = messages.map(message => Sms { from: 2, to: 1, body: wire.encode(message, 160)[0] })
+  format = wire.Format { limit: 160 }
+  texts = messages.map(message => Sms { from: 2, to: 1, body: wire.encode(message, format)[0] })
   expect line(Event { at: 7h, what: :sent(texts[0], :carried) })
     == "day 1 07:00  2 -> 1: 1 evaluation of snapshot 9 (28 characters)"
   expect describe(:sent(texts[1], :lost))

@@ -11,6 +11,9 @@ import ./sketch { Point }
 // The shortest limit leaves room for one evaluation.
 pub type Limit = Int where it >= 28, "must be at least 28 characters"
 
+// How a phone writes its texts.
+pub data Format { limit: Limit }
+
 // The size that the sender's ledger had, which says exactly what it held.
 pub type Snapshot = Int where 0 <= it <= 0xffff_ffff
 
@@ -30,8 +33,8 @@ const batch_overhead_bytes = 9 + checksum_bytes
 // Spare room in a text is free, but the arithmetic to fill it isn't.
 const longest_useful_text = 1000
 
-pub fn values_per_text(limit: Limit) -> Size {
-  (min(limit, longest_useful_text) * 3 / 4 - batch_overhead_bytes) / 8
+pub fn values_per_text(format: Format) -> Size {
+  (min(format.limit, longest_useful_text) * 3 / 4 - batch_overhead_bytes) / 8
 }
 
 // The format, as the writers and the readers are proved to follow it.
@@ -70,9 +73,9 @@ pub spec fn is_part_of(part: Batch, batch: Batch, start: Int, room: Int) -> Bool
 }
 
 // A long batch is split into texts that each make sense alone, since any of them may be lost.
-pub fn encode(message: Message, limit: Limit) -> List<Text> {
-  spec room = values_per_text(limit)
-  claim every text in result { text.size <= limit and text.size <= 1000 }
+pub fn encode(message: Message, format: Format) -> List<Text> {
+  spec room = values_per_text(format)
+  claim every text in result { text.size <= format.limit and text.size <= 1000 }
 
   // Every text reads back as it was meant, and none of a batch is left out.
   claim if message is not :values(_) { result.size == 1 and decode(result[0]) == message }
@@ -83,7 +86,7 @@ pub fn encode(message: Message, limit: Limit) -> List<Text> {
   }
 
   match message {
-    :values(batch) => encode_batch(batch, limit)
+    :values(batch) => encode_batch(batch, format)
     :more(request) => {
       var bytes = header('M', request.snapshot)
       bytes.put_be32(request.first)
@@ -94,15 +97,15 @@ pub fn encode(message: Message, limit: Limit) -> List<Text> {
   }
 }
 
-fn encode_batch(batch: Batch, limit: Limit) -> List<Text> {
-  spec room = values_per_text(limit)
-  claim every text in result { text.size <= limit and text.size <= 1000 }
+fn encode_batch(batch: Batch, format: Format) -> List<Text> {
+  spec room = values_per_text(format)
+  claim every text in result { text.size <= format.limit and text.size <= 1000 }
   claim result.size * room >= batch.values.size
   claim every at, text in result {
     decode(text) is some(:values(part)) and is_part_of(part, batch, at * room, room)
   }
 
-  split(batch, values_per_text(limit)).map(part => encode_part(part))
+  split(batch, values_per_text(format)).map(part => encode_part(part))
 }
 
 fn split(batch: Batch, room: Size) -> List<Batch> {
