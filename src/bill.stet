@@ -43,7 +43,8 @@ test "a lost text is paid for, and a repeated one is paid for once" {
 }
 
 test texts_for_whole_lists {
-  0, 3, Format { limit: 160 }  => 0
-  13, 3, Format { limit: 160 } => 3
-  14, 3, Format { limit: 160 } => 6
+  0, 3, Format { limit: 160 }                => 0
+  13, 3, Format { limit: 160 }               => 3
+  14, 3, Format { limit: 160 }               => 6
+  13, 3, Format { limit: 160, tag: "PADMA" } => 6
 }

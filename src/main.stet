@@ -84,7 +84,10 @@ fn main() -> u8 {
   }
 
   if options.timeline {
-    for event in outcome.events { Console.print(timeline.line(event)) }
+    for event in outcome.events {
+      Console.print(timeline.line(event, outcome.office().format.tag))
+    }
+
     Console.print("")
   }
 

@@ -59,7 +59,8 @@ test "each option reaches the simulation" with scenarios {
   }
 
   day = landings.made_up(60, phones: 3, missed: 25, seed: 7)
-  story = simulation.run(setup, day.entries).events.map(event => timeline.line(event))
+  story =
+    simulation.run(setup, day.entries).events.map(event => timeline.line(event, setup.format.tag))
   with_tool(() => {
     arguments = "--phones 3 --limit 70 --loss 40 --repeats 30 --delay 45m --battery 15"
       + " --recharge 4h --days 2 --seed 7 --catches 60 --missed 25 --timeline"

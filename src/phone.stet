@@ -6,7 +6,7 @@ import ./ledger { Ledger }
 import ./link { Link }
 import ./record { Catch, Number, PhoneId, Record, Serial }
 import ./version { Index, Slip, Version }
-import ./wire { Format, Message }
+import ./wire { Format, Message, Tag }
 
 pub data Sms { from: PhoneId, to: PhoneId, body: Text }
 
@@ -38,8 +38,8 @@ spec fn Phone.has_one_snapshot(self, partner: PhoneId, theirs: [Number]) -> Bool
 }
 
 // Whether the text can be read, and any evaluations in it are true of the snapshot that it names.
-spec fn is_text_true_of(body: Str, numbers: [Number]) -> Bool {
-  wire.decode(body) is some(message) and link.is_true_of(message, numbers)
+spec fn is_text_true_of(body: Str, tag: Tag?, numbers: [Number]) -> Bool {
+  wire.decode(body, tag) is some(message) and link.is_true_of(message, numbers)
 }
 
 // Whether the phone now counts this version, and has got no other since it held `before`.
@@ -172,17 +172,17 @@ pub fn Phone.lose_power(edit self) {
 // Whether every partner has confirmed the whole ledger, and none is waiting for an answer.
 pub fn Phone.is_idle(self) -> Bool { @links.all((_, link) => link.is_idle(@ledger)) }
 
-// A damaged text, or one from a stranger, is ignored.
+// A text is ignored if it's damaged, has the wrong tag or is from a stranger.
 pub fn Phone.receive(edit self, from: PhoneId, body: Str, now: Duration) -> List<Sms> {
   claim every sms in result { sms.body.size <= @format.limit }
   claim every sms in result {
-    sms.from == @id and is_text_true_of(sms.body, @ledger.numbers)
+    sms.from == @id and is_text_true_of(sms.body, @format.tag, @ledger.numbers)
   }
 
   claim @ledger.numbers == old @ledger.numbers
 
   // A partner's text that can be read is never passed over.
-  claim if wire.decode(body) is some(sent) and (old @links).has(from) {
+  claim if wire.decode(body, @format.tag) is some(sent) and (old @links).has(from) {
     Link.receive(message: sent) called
   }
 
@@ -191,13 +191,15 @@ pub fn Phone.receive(edit self, from: PhoneId, body: Str, now: Duration) -> List
   claim every partner: PhoneId {
     every theirs: List<Number> {
       if (old self).has_one_snapshot(partner, theirs)
-          and (partner != from or wire.decode(body) is none or is_text_true_of(body, theirs)) {
+          and (partner != from
+            or wire.decode(body, @format.tag) is none
+            or is_text_true_of(body, @format.tag, theirs)) {
         @has_one_snapshot(partner, theirs)
       }
     }
   }
 
-  message = wire.decode(body) else return []
+  message = wire.decode(body, @format.tag) else return []
   edit link = @links.get(from) else return []
   reply = link.receive(message, @ledger, now)
   texts_for(reply, @id, from, @format)
@@ -207,7 +209,7 @@ pub fn Phone.receive(edit self, from: PhoneId, body: Str, now: Duration) -> List
 pub fn Phone.tick(edit self, now: Duration) -> List<Sms> {
   claim every sms in result { sms.body.size <= @format.limit }
   claim every sms in result {
-    sms.from == @id and is_text_true_of(sms.body, @ledger.numbers)
+    sms.from == @id and is_text_true_of(sms.body, @format.tag, @ledger.numbers)
   }
 
   claim never uses Ledger.add except [Link.answer]
@@ -231,7 +233,7 @@ fn texts_for(message: Message?, from: PhoneId, to: PhoneId, format: Format) -> L
   claim if message is none { result.is_empty() }
   claim every numbers: List<Number> {
     if message is some(whole) and link.is_true_of(whole, numbers) {
-      every sms in result { is_text_true_of(sms.body, numbers) }
+      every sms in result { is_text_true_of(sms.body, format.tag, numbers) }
     }
   }
 

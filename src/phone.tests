@@ -119,7 +119,8 @@ fn World.is_sound(self) -> Bool {
 }
 
 test "whatever happens first, the phones end with the right totals and fall silent" (steps: Steps) {
-  var world = World(Format { limit: each(28, 70) })
+  var world =
+    World(each(Format { limit: 28 }, Format { limit: 70 }, Format { limit: 70, tag: "PADMA" }))
   for step in steps {
     world.apply(step)
     expect world.is_sound()

@@ -38,7 +38,7 @@ fn Outcome.respects_batteries(self, recharge: Duration) -> Bool {
 fn Outcome.sends_only_new_evaluations(self) -> Bool {
   var newest = Map<(PhoneId, PhoneId), wire.Snapshot>(), sent = Set<(PhoneId, PhoneId, Int)>()
   for sms in @texts() {
-    some(:values(batch)) = wire.decode(sms.body) else continue
+    some(:values(batch)) = wire.decode(sms.body, @office().format.tag) else continue
     if newest.put((sms.from, sms.to), batch.snapshot) is some(last) and last > batch.snapshot {
       return false
     }
@@ -54,6 +54,7 @@ fn Outcome.sends_only_new_evaluations(self) -> Bool {
 type Catches = Int where 0 <= it <= 60
 type Loss = Int where 0 <= it <= 50
 type Phones = Int where 2 <= it <= 5
+type TagSize = Int where 1 <= it <= 16
 
 test "through lost texts and dead batteries, every phone gets the day's totals" (
   seed: Int,
@@ -65,9 +66,12 @@ test "through lost texts and dead batteries, every phone gets the day's totals" 
   battery: Percent,
   delay_minutes: u8,
   extra_room: u8,
+  tag_size: TagSize,
 ) {
-  limit = 28 + Int(extra_room)
-  format = Format { limit }
+  tag: wire.Tag? = if each(false, true) { "MeghnaFishers027"[..tag_size] } else { none }
+  start = tag.map(word => "{word} ") else ""
+  limit = start.size + 28 + Int(extra_room)
+  format = Format { limit, tag }
   conditions = Conditions { loss, repeats, max_delay: 1m * Int(delay_minutes) }
   setup = Setup { phones, format, conditions, battery, recharge: 1h, deadline: 24h * 365, seed }
   day = day_for(setup, count, missed)
@@ -76,7 +80,7 @@ test "through lost texts and dead batteries, every phone gets the day's totals" 
   expect outcome.is_quiet and outcome.is_complete()
   expect outcome.respects_batteries(setup.recharge)
   expect outcome.sends_only_new_evaluations()
-  expect outcome.texts().all(sms => sms.body.char_count() <= limit)
+  expect outcome.texts().all(sms => sms.body.char_count() <= limit and sms.body.starts_with(start))
   for fisher in 0..8 {
     expected = day.sum(entry => {
       if entry.action is :land(landed) and landed.fisher == fisher {

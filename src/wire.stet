@@ -1,7 +1,8 @@
 // What phones say to each other, and how that's written in texts.
 //
 // A text is a letter for its kind, the message's fields and a CRC-32, all in base64. Every
-// character of base64 is in the basic SMS alphabet, where it counts as one.
+// character of base64 is in the basic SMS alphabet, where it counts as one. If the phones have a
+// tag, that and a space come first.
 import codec
 import crc
 import cursor
@@ -9,10 +10,15 @@ import ./field { Element }
 import ./sketch { Point }
 
 // The shortest limit leaves room for one evaluation.
-pub type Limit = Int where it >= 28, "must be at least 28 characters"
+pub type Limit = Int where it >= shortest_useful_text, "must be at least 28 characters"
 
-// How a phone writes its texts.
-pub data Format { limit: Limit }
+// The word that marks a text as the cooperative's.
+pub type Tag = Text
+  where 1 <= it.size <= 16 and it.bytes.all(byte => byte is 'A'..='Z' | 'a'..='z' | '0'..='9'),
+    "must be 1 to 16 characters, each from A to Z, a to z or 0 to 9"
+
+// How a phone writes its texts. The limit is on the whole text, tag included.
+pub data Format { limit: Limit, tag: Tag? = none } where limit >= shortest_limit(tag)
 
 // The size that the sender's ledger had, which says exactly what it held.
 pub type Snapshot = Int where 0 <= it <= 0xffff_ffff
@@ -30,11 +36,20 @@ const base64 = codec.Base64Options { url: false, padded: false }
 const checksum_bytes = 4
 const batch_overhead_bytes = 9 + checksum_bytes
 
+const shortest_useful_text = 28
+
 // Spare room in a text is free, but the arithmetic to fill it isn't.
 const longest_useful_text = 1000
 
+fn prefix(tag: Tag?) -> Text {
+  if tag is some(word) { word + " " } else { "" }
+}
+
+pub fn shortest_limit(tag: Tag?) -> Limit { prefix(tag).size + shortest_useful_text }
+
 pub fn values_per_text(format: Format) -> Size {
-  (min(format.limit, longest_useful_text) * 3 / 4 - batch_overhead_bytes) / 8
+  characters = min(format.limit, longest_useful_text) - prefix(format.tag).size
+  (characters * 3 / 4 - batch_overhead_bytes) / 8
 }
 
 // The format, as the writers and the readers are proved to follow it.
@@ -57,10 +72,11 @@ spec fn values_bytes(values: [Element]) -> List<u8> {
   values.flat_map(value => big_endian_bytes(value, 8))
 }
 
-// Whether the text is these bytes and their checksum, in base64.
-spec fn carries(text: Str, bytes: [u8]) -> Bool {
-  codec.base64_decoded_strict(text, base64)
-    == some(bytes + big_endian_bytes(Int(crc.crc32_of(0, bytes)), 4))
+// Whether the text is any tag, and then these bytes and their checksum in base64.
+spec fn carries(text: Str, tag: Tag?, bytes: [u8]) -> Bool {
+  text.strip_prefix(prefix(tag)) is some(rest)
+    and codec.base64_decoded_strict(rest, base64)
+      == some(bytes + big_endian_bytes(Int(crc.crc32_of(0, bytes)), 4))
 }
 
 // Whether `part` is the batch's values from `start` on, as many as fit, each at its own point.
@@ -78,10 +94,13 @@ pub fn encode(message: Message, format: Format) -> List<Text> {
   claim every text in result { text.size <= format.limit and text.size <= 1000 }
 
   // Every text reads back as it was meant, and none of a batch is left out.
-  claim if message is not :values(_) { result.size == 1 and decode(result[0]) == message }
+  claim if message is not :values(_) {
+    result.size == 1 and decode(result[0], format.tag) == message
+  }
+
   claim if message is :values(batch) {
     result.size * room >= batch.values.size and every at, text in result {
-      decode(text) is some(:values(part)) and is_part_of(part, batch, at * room, room)
+      decode(text, format.tag) is some(:values(part)) and is_part_of(part, batch, at * room, room)
     }
   }
 
@@ -91,9 +110,9 @@ pub fn encode(message: Message, format: Format) -> List<Text> {
       var bytes = header('M', request.snapshot)
       bytes.put_be32(request.first)
       bytes.put_be32(request.count)
-      [seal(bytes)]
+      [seal(bytes, format.tag)]
     }
-    :holds(snapshot) => [seal(header('H', snapshot))]
+    :holds(snapshot) => [seal(header('H', snapshot), format.tag)]
   }
 }
 
@@ -102,10 +121,10 @@ fn encode_batch(batch: Batch, format: Format) -> List<Text> {
   claim every text in result { text.size <= format.limit and text.size <= 1000 }
   claim result.size * room >= batch.values.size
   claim every at, text in result {
-    decode(text) is some(:values(part)) and is_part_of(part, batch, at * room, room)
+    decode(text, format.tag) is some(:values(part)) and is_part_of(part, batch, at * room, room)
   }
 
-  split(batch, values_per_text(format)).map(part => encode_part(part))
+  split(batch, values_per_text(format)).map(part => encode_part(part, format.tag))
 }
 
 fn split(batch: Batch, room: Size) -> List<Batch> {
@@ -121,9 +140,10 @@ fn split(batch: Batch, room: Size) -> List<Batch> {
   })
 }
 
-fn encode_part(part: Batch) -> Text {
-  claim result.size * 3 <= (batch_overhead_bytes + 8 * part.values.size) * 4 + 2
-  claim carries(result, bytes_of(:values(part)))
+fn encode_part(part: Batch, tag: Tag?) -> Text {
+  claim (result.size - prefix(tag).size) * 3
+    <= (batch_overhead_bytes + 8 * part.values.size) * 4 + 2
+  claim carries(result, tag, bytes_of(:values(part)))
 
   var bytes = header('V', part.snapshot)
   bytes.put_be32(part.first)
@@ -134,7 +154,7 @@ fn encode_part(part: Batch) -> Text {
     bytes.put_be64(u64(value))
   }
 
-  seal(bytes)
+  seal(bytes, tag)
 }
 
 fn header(kind: u8, snapshot: Snapshot) -> List<u8> {
@@ -143,23 +163,23 @@ fn header(kind: u8, snapshot: Snapshot) -> List<u8> {
   bytes
 }
 
-fn seal(take bytes: List<u8>) -> Text {
-  claim carries(result, old bytes)
-  claim result.size * 3 <= (old bytes.size + checksum_bytes) * 4 + 2
+fn seal(take bytes: List<u8>, tag: Tag?) -> Text {
+  claim carries(result, tag, old bytes)
+  claim (result.size - prefix(tag).size) * 3 <= (old bytes.size + checksum_bytes) * 4 + 2
 
   bytes.put_be32(crc.crc32(0, bytes))
-  codec.base64_with(bytes, base64)
+  prefix(tag) + codec.base64_with(bytes, base64)
 }
 
 // Returns none for a damaged text, or one that isn't ours.
-pub fn decode(text: Str) -> Message? {
+pub fn decode(text: Str, tag: Tag?) -> Message? {
   claim never panics
   claim terminates
   claim every message: Message {
-    if carries(text, bytes_of(message)) { result == message }
+    if carries(text, tag, bytes_of(message)) { result == message }
   }
 
-  bytes = try codec.from_base64_exact(text, base64)
+  bytes = try codec.from_base64_exact(try text.strip_prefix(prefix(tag)), base64)
   end = try Size.of(bytes.size - checksum_bytes)
   if bytes.be32(end) != crc.crc32(0, bytes[..end]) { return none }
 
