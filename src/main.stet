@@ -11,7 +11,7 @@ import ./report
 import ./simulation { Setup }
 import ./statement
 import ./timeline
-import ./wire { Format, Limit }
+import ./wire { Format, Limit, Tag }
 
 type CatchCount = Int where 0 <= it <= record.max_phones * record.max_serial
 type Days = Int where it >= 1
@@ -23,6 +23,7 @@ data Options {
   catches: CatchCount?,    // how many catches are made up, 500 by default
   missed: Percent?,        // chance that a phone misses a made-up catch, 1 by default
   limit: Limit = 160,      // most characters in one text
+  tag: Tag?,               // 1 to 16 letters or digits that begin every text, within the limit
   price: Price = 0.50,     // what one text costs
   loss: Percent = 20,      // chance that a text is lost
   repeats: Percent = 5,    // chance that a text arrives twice
@@ -40,6 +41,7 @@ data Options {
 Options is cli.Cli {
   book as "--book FILE",
   missed as "--missed PERCENT",
+  tag as "--tag WORD",
   price as "--price TAKA",
   loss as "--loss PERCENT",
   repeats as "--repeats PERCENT"
@@ -48,7 +50,7 @@ Options is cli.Cli {
 fn Options.setup(self) -> Setup {
   Setup {
     phones: @phones,
-    format: Format { limit: @limit },
+    format: Format { limit: @limit, tag: @tag },
     conditions: Conditions { loss: @loss, repeats: @repeats, max_delay: @delay },
     battery: @battery,
     recharge: @recharge,
@@ -71,6 +73,11 @@ fn main() -> u8 {
   }
 
   options = cli.read<Options>("catches") catch e { return cli.report(e) }
+  shortest = wire.shortest_limit(options.tag)
+  if options.limit < shortest {
+    return cli.report(cli.invalid("catches", "--limit must be at least {shortest} with this --tag"))
+  }
+
   day = options.day() catch e {
     return match e {
       io.Error(reason) => io.report(2, "catches: {reason}")
@@ -84,9 +91,7 @@ fn main() -> u8 {
   }
 
   if options.timeline {
-    for event in outcome.events {
-      Console.print(timeline.line(event, outcome.office().format.tag))
-    }
+    for event in outcome.events { Console.print(timeline.line(event, options.tag)) }
 
     Console.print("")
   }

@@ -40,3 +40,4 @@ expect_text err "can't record over 99999 catches"
 
 expect_exit 0 "$PROGRAM" --help
 expect_text out usage
+expect_text out '--tag WORD'
