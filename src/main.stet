@@ -72,6 +72,13 @@ fn main() -> u8 {
     any cli.read<Options>(_, _, _, _, _) returned given { sms.body.size <= given.limit }
   }
 
+  // And each begins with the tag on the command line, if there is one.
+  claim before network.Network.send(_, sms, _) {
+    any cli.read<Options>(_, _, _, _, _) returned given {
+      wire.begins_with_tag(sms.body, given.tag)
+    }
+  }
+
   options = cli.read<Options>("catches") catch e { return cli.report(e) }
   shortest = wire.shortest_limit(options.tag)
   if options.limit < shortest {

@@ -175,6 +175,7 @@ pub fn Phone.is_idle(self) -> Bool { @links.all((_, link) => link.is_idle(@ledge
 // A text is ignored if it's damaged, has the wrong tag or is from a stranger.
 pub fn Phone.receive(edit self, from: PhoneId, body: Str, now: Duration) -> List<Sms> {
   claim every sms in result { sms.body.size <= @format.limit }
+  claim every sms in result { wire.begins_with_tag(sms.body, @format.tag) }
   claim every sms in result {
     sms.from == @id and is_text_true_of(sms.body, @format.tag, @ledger.numbers)
   }
@@ -208,6 +209,7 @@ pub fn Phone.receive(edit self, from: PhoneId, body: Str, now: Duration) -> List
 // Does whatever has come due.
 pub fn Phone.tick(edit self, now: Duration) -> List<Sms> {
   claim every sms in result { sms.body.size <= @format.limit }
+  claim every sms in result { wire.begins_with_tag(sms.body, @format.tag) }
   claim every sms in result {
     sms.from == @id and is_text_true_of(sms.body, @format.tag, @ledger.numbers)
   }
@@ -230,6 +232,7 @@ fn texts_for(message: Message?, from: PhoneId, to: PhoneId, format: Format) -> L
     sms.body.size <= format.limit and sms.from == from and sms.to == to
   }
 
+  claim every sms in result { wire.begins_with_tag(sms.body, format.tag) }
   claim if message is none { result.is_empty() }
   claim every numbers: List<Number> {
     if message is some(whole) and link.is_true_of(whole, numbers) {

@@ -53,6 +53,7 @@ type World {
 
 pub fn run(setup: Setup, entries: [Entry]) -> Outcome {
   claim before Network.send(_, sms, _) { sms.body.size <= setup.format.limit }
+  claim before Network.send(_, sms, _) { wire.begins_with_tag(sms.body, setup.format.tag) }
 
   var world = World(setup), to_come = entries
   while world.now < setup.deadline and not (to_come.is_empty() and world.is_quiet()) {

@@ -79,6 +79,11 @@ spec fn carries(text: Str, tag: Tag?, bytes: [u8]) -> Bool {
       == some(bytes + big_endian_bytes(Int(crc.crc32_of(0, bytes)), 4))
 }
 
+// This spells the rule out and doesn't call `prefix`, so that a slip there can't hide.
+pub spec fn begins_with_tag(text: Str, tag: Tag?) -> Bool {
+  if tag is some(word) { text.starts_with(word) and text.get(word.size) == ' ' } else { true }
+}
+
 // Whether `part` is the batch's values from `start` on, as many as fit, each at its own point.
 pub spec fn is_part_of(part: Batch, batch: Batch, start: Int, room: Int) -> Bool {
   0 <= start < batch.values.size
@@ -92,6 +97,7 @@ pub spec fn is_part_of(part: Batch, batch: Batch, start: Int, room: Int) -> Bool
 pub fn encode(message: Message, format: Format) -> List<Text> {
   spec room = values_per_text(format)
   claim every text in result { text.size <= format.limit and text.size <= 1000 }
+  claim every text in result { begins_with_tag(text, format.tag) }
 
   // Every text reads back as it was meant, and none of a batch is left out.
   claim if message is not :values(_) {
@@ -119,6 +125,7 @@ pub fn encode(message: Message, format: Format) -> List<Text> {
 fn encode_batch(batch: Batch, format: Format) -> List<Text> {
   spec room = values_per_text(format)
   claim every text in result { text.size <= format.limit and text.size <= 1000 }
+  claim every text in result { begins_with_tag(text, format.tag) }
   claim result.size * room >= batch.values.size
   claim every at, text in result {
     decode(text, format.tag) is some(:values(part)) and is_part_of(part, batch, at * room, room)
