@@ -13,6 +13,7 @@ Build it with `stet build`, and then:
     tmp/main --limit 70 --loss 50 --battery 10  # shorter texts, on a worse day
     tmp/main --book book.csv                    # plays your own entries
     tmp/main --book book.csv --statement        # the figures to pay by, as CSV
+    tmp/main --tag PADMA                        # begins every text with "PADMA "
     tmp/main --help                             # all the options
 
 The first of those prints this, with rows left out at each `...`:
@@ -63,6 +64,18 @@ A book that breaks a rule is refused, with the line and the reason. The report m
 `--statement`, with or without a book, prints `fisher,species,catches,kg` in place of the report,
 for the catches that count on the office's phone. If time ran out, standard error says `incomplete`.
 
+## Your name on each text
+
+`--tag WORD`, with or without a book, puts that word and one space at the start of every text. A tag
+is 1 to 16 characters from A to Z, a to z and 0 to 9, and is sent just as you typed it. Any other is
+refused. The lengths in the bill and the timeline count the tag and its space, but the tag itself
+isn't printed.
+
+A tagged text has the same price and the same `--limit` as any other, so it has less room for
+evaluations, and a run may need more texts. At 160 characters, a text holds the usual 13 with a tag
+of up to 3 characters, 12 with one of up to 13, and otherwise 11. A limit is refused unless it
+leaves 28 characters after the tag and its space, so `PADMA` needs `--limit 34` or more.
+
 ## How it works
 
 A record number holds a whole catch in its digits, and a phone's list is the roots of a polynomial.
@@ -89,7 +102,7 @@ src/version.stet has the changes, and src/book.stet reads a book.
 These are the rules in NOTES.md. A proof covers the calls that return.
 
 1. **The limit.** Proved: no text that reaches the network is longer than `--limit`, and none is
-   written with over 1,000 characters.
+   written with over 1,000 characters. Both count any tag and its space.
 2. **Snapshots.** Proved: every text reads back as it was written, and each text of a split batch
    has the batch's snapshot and its own points. The evaluations in a text that a phone sends are
    those of the snapshot that it names. However late or often such texts arrive, what's collected
@@ -120,6 +133,9 @@ These are the rules in NOTES.md. A proof covers the calls that return.
    correction or withdrawal that a phone makes is of a slip with its own id, and becomes that slip's
    newest version. Only tested: that a correction's two numbers always arrive together, and that a
    row of the book changes the slip that it names.
+8. **The tag.** Proved: with `--tag`, every text that reaches the network begins with that tag and a
+   space, and a text reads back as it was written for a phone with the same tag. Only tested: which
+   tags and limits are refused, and that a text with another tag isn't read.
 
 Of the cost, this much is proved for one link: each batch of evaluations starts at the point where
 the last one ended, and is of the snapshot in the latest offer. That a phone keeps its links, and
