@@ -99,47 +99,55 @@ src/version.stet has the changes, and src/book.stet reads a book.
 
 ## What's proved, and what isn't
 
-These are the rules in NOTES.md. A proof covers the calls that return.
+The numbers are those of the rules in NOTES.md. Three gaps apply to several of them:
+
+- The proofs say that what a phone does is right. They don't say that it gets anywhere, how soon or
+  at what cost, or that the program can't crash.
+- A forged text is believed, whether it brings a false catch or a false confirmation.
+- It's only tested that each phone has its own id, that it addresses each text to the right partner,
+  and that the simulated network delivers it unchanged, to that phone and under its sender's number.
+
+The rules:
 
 1. **The limit.** Proved: no text that reaches the network is longer than `--limit`, and none is
    written with over 1,000 characters. Both count any tag and its space.
-2. **Snapshots.** Proved: every text reads back as it was written, and each text of a split batch
-   has the batch's snapshot and its own points. The evaluations in a text that a phone sends are
-   those of the snapshot that it names. However late or often such texts arrive, what's collected
-   from each partner belongs to a single snapshot. Only tested: that a phone addresses each text to
-   the right partner, and that the simulated network hands it over unchanged, to that phone and
-   under its sender's number.
-3. **Spare checks.** Every solution is checked at run time. Proved: texts change a list only by a
-   solution that matches every evaluation collected, and that was found without seeing two of them.
-   Only tested: that enough evaluations give a solution, and that it's the right one.
+2. **Snapshots.** Proved: every text reads back as it was written, and its evaluations are those of
+   the snapshot that it names. However late or often such texts arrive, the evaluations that a phone
+   has collected from one partner all belong to a single snapshot.
+3. **Spare checks.** Every solution is checked as the program runs. Proved: texts change a list only
+   by a solution that matches every evaluation collected, and that was found without seeing two of
+   them. Only tested: that enough evaluations give a solution, and that it's the right one.
 4. **Totals.** Proved: no record number is in a list twice, and a number reads back as its catch or
    change. A fisher's total, and their catches and weight of each species, add up the versions that
-   rule 7 counts. Each landing that a phone records gets a new number with that phone's id in it,
-   and is the newest version of its slip, however like an earlier catch it is. A phone only refuses
-   a landing once the 99,999 serial numbers are used up. Only tested: that the simulation gives each
-   phone its own id, and printing the totals and the statement.
-5. **Nothing lost or made up.** Proved: a phone never drops a catch or a change, and no text can
-   crash the code that decodes it. That no catch is made up is only tested, and rests on chance: a
-   wrong solution would have to match two 61-bit spares. That a checksum turns away damaged texts is
-   only tested, and nothing stops a forged one.
-6. **Agreement, and then silence.** Proved, of one link: it confirms only a snapshot that it has
-   solved, and solving adds all of the solution's catches. It believes that its partner holds a
-   catch only if the partner confirmed a snapshot with it, or it was in a solution of the partner's
-   list. That the phones do end up agreeing and fall silent is only tested, on generated runs in
-   which several phones act at once, batteries die, and texts are lost, repeated and reordered.
+   rule 7 counts. Each landing that a phone records gets a new number and counts, however like an
+   earlier catch it is. A phone only refuses a landing once its 99,999 serial numbers are used up.
+   Only tested: printing those figures, under the right names, in the report and the statement.
+5. **Nothing lost or made up.** Proved: a phone never drops a catch or a change that it holds, and
+   no text can crash the code that decodes it. Only tested: that every entry of the day is handed to
+   its phone, even after waiting for a dead battery, that a checksum turns away damaged texts, and
+   that no catch is made up. The last rests on chance: a wrong solution would have to match two
+   61-bit spares.
+6. **Agreement, and then silence.** Proved, of a phone's dealings with one partner: it confirms a
+   snapshot only after solving it and adding all of the solution's catches. It believes that the
+   partner holds a catch only if it got a confirmation that covers the catch, or found the catch in
+   solving the partner's list. Only tested: that the phones do end up agreeing and fall silent, on
+   generated runs in which several phones act at once, batteries die, and texts are lost, repeated
+   and reordered. On a poor network they may recover nothing until the daily landings stop, as
+   REVIEWS.md shows.
 7. **Versions.** Proved: a phone never counts a version of a slip if it has got a newer one, or the
-   withdrawal. It counts the newest exactly once, so long as it doesn't hold two different versions
-   for the same place in a slip's history, which would take a forged text or a replaced phone. A
-   correction or withdrawal that a phone makes is of a slip with its own id, and becomes that slip's
-   newest version. Only tested: that a correction's two numbers always arrive together, and that a
-   row of the book changes the slip that it names.
+   withdrawal. It counts the newest exactly once, so long as it holds no rival versions, such as two
+   different first corrections of one slip. A correction or withdrawal that a phone makes is of a
+   slip with its own id, and becomes that slip's newest version. Only tested: that honest phones
+   never end up with rivals, that a correction's two numbers always arrive together, and that a row
+   of the book changes the slip that it names.
 8. **The tag.** Proved: with `--tag`, every text that reaches the network begins with that tag and a
    space, and a text reads back as it was written for a phone with the same tag. Only tested: which
    tags and limits are refused, and that a text with another tag isn't read.
 
-Of the cost, this much is proved for one link: each batch of evaluations starts at the point where
-the last one ended, and is of the snapshot in the latest offer. That a phone keeps its links, and
-that a request gets as many evaluations as it still lacks, is only tested.
+**The cost.** Proved: a phone only sends a partner evaluations of the snapshot that it last offered,
+and each batch starts where its record says that the last one ended, so as not to repeat any. Only
+tested: that the phone never throws that record away, and that a request gets as many evaluations
+as it still lacks.
 
 The rest is only tested: reading and refusing a book, what a dead battery stops and wipes, the
 waits, the options, the bill and the report.
