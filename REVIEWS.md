@@ -67,3 +67,68 @@ Bugs 1 and 2 use this book, which has the default 500 landings a day for 28 days
 - **Are unsigned texts still acceptable?** The tag is no password. In a trial with the phones alone,
   one forged text under a partner's number added 999 kg to a total, and a forged confirmation
   stopped a phone from offering its catch. The command itself never forges a text.
+
+## 2027-01-08, a second look, at ab60e7d
+
+One new bug, in the bill. No wrong total or lost catch was seen. The code hasn't changed since the
+review above, so its bugs still stand, and they weren't tried again.
+
+### What was tried
+- Runs that end early. 3,000 random books with corrections, withdrawals and ties were given 1 to 6
+  days, and 2,514 ended incomplete. A separate model followed each timeline to work out what every
+  phone held. Every statement, `still lacks` line, count of entries on paper and exit code matched.
+  No dead phone sent or recovered anything, and no entry was made up or recovered twice by a phone.
+- How the bill and the running time depend on the shape of a day: 1 to 100,000 landings, over 12 to
+  24 hours, and a phone that misses every copy for up to two weeks. Delays and recharges of days.
+- Huge `--days`, `--delay` and `--recharge`. Books in UTF-16 and Windows-1252, with extra columns,
+  seconds or Bengali digits, which were all refused. The statement piped back in, and a full disk.
+
+The inputs below use `book LANDINGS_A_DAY DAYS HOURS`, whose landings start at 06:00 and are missed
+by no phone. "A perfect network" is `--loss 0 --repeats 0 --battery 0`.
+
+    book() { awk -v n=$1 -v days=$2 -v hours=$3 'BEGIN {
+      print "day,time,phone,action,slip,fisher,species,kg,missed_by"
+      for (i = 0; i < n * days; i++) { t = 360 + int(i % n * hours * 60 / n)
+        printf "%d,%02d:%02d,%d,land,%d,Rahima,rui,1,\n", i / n + 1, t / 60, t % 60, i % 4 + 1, i } }'; }
+
+### Bugs
+1. **If landings go on for over 12 hours, the bill grows with the day's list, though the phones
+   never differ.**
+   - Input: `book 5000 1 14 > long.csv`, which lands from 06:00 to 20:00, and then `--book long.csv
+     --loss 0 --repeats 0 --battery 0`. All four phones hold the same list at every minute.
+   - Right answer: a few texts, and no more for 5,000 landings than for 500. SPEC.md promises "a few
+     short text messages", README.md says that "the bill goes by the differences, and not by the
+     length of the list", and NOTES.md that "texts only mend what a phone missed". The ticket for
+     `--book` also asked for texts "whose number still goes by the differences".
+   - What it did: paid for 195 texts, and said `No catch was recovered by text.` Nothing was
+     recovered in any of these runs either:
+
+     | landings a day | days | texts, over 12 hours | texts, over 14 hours |
+     |-:|-:|-:|-:|
+     |     500 |  1 |   6 |    31 |
+     |   5,000 |  1 |   6 |   195 |
+     |  20,000 |  1 |   6 |   910 |
+     | 100,000 |  1 |   6 | 3,917 |
+     |     500 | 28 | 168 |   675 |
+     |   2,000 | 28 | 168 | 2,644 |
+
+   - The run of 100,000 takes 40 s in place of 0.2 s. A made-up day lasts just 12 hours, so the
+     check of this rule in test/large.sh passes.
+
+### For the owner to decide
+- **Should a slow day cost more than a busy one?** With landings 90 minutes apart, each one costs 6
+  texts, even if nobody missed it. On a perfect network, `book 8 28 12` pays for 1,344 texts (672
+  taka) to check 224 catches, while 500 a day cost 168. Its report says that texting the whole list
+  would take 54. That follows from the quiet hour in NOTES.md, so it isn't counted as a bug, but
+  README.md only warns that whole lists are cheaper where they "have little in common".
+- **Is it acceptable to pay twice for a phone that's behind?** Land 5,000 slips on phone 2 at 06:00,
+  with phone 4 missing the first 1,000, on a perfect network. The missing ones fit in 78 texts, but
+  the bill is 164. Of those, 80 come from phone 4, which has nothing that the office lacks.
+- **Should a run go on after the book's last day?** A 30-day book fits the default `--days 30`, but
+  its last landings have only until midnight to be reconciled. With the default options,
+  `book 500 30 12` ends incomplete for 5 of seeds 1 to 20. Nothing suggests a higher `--days`.
+- **Should a name that looks empty be refused?** A fisher that's just a no-break space is accepted,
+  and the statement gives the catch to a blank name, with exit code 0.
+- **Should an incomplete run report a full disk?** `--statement --loss 100 > /dev/full` exits 1 and
+  says `incomplete`, but not that the statement wasn't written. A complete run says so, and exits
+  with 101, which README.md doesn't list.
