@@ -510,3 +510,36 @@ test "whole lists are priced as tagged texts" with scenarios {
     expect run.exit_code == 0 and run.stdout.contains("would take 126 texts, or 63.00 taka")
   })
 }
+
+test "a slip or a name with a line break inside is refused, at its row's first line"
+    with scenarios {
+  landing = header + "1,06:00,2,land,A1,Rahima,ilish,12.5,\n"
+  with_tool(() => {
+    same_fisher = landing + "1,06:10,2,land,A2,\",rui,3,\n1,06:20,2,land,A3,\",boal,4,\n"
+    expect is_refused(run_book("--statement", same_fisher), "line 3: fisher has a line break")
+
+    same_species = landing + "\n1,06:10,2,land,A2,Jamal,\",3,\n1,06:20,2,land,A3,Shefali,\",4,\n"
+    expect is_refused(run_book("", same_species), "line 4: species has a line break")
+
+    broken_slip = header + "1,06:00,2,land,\"A\r\n1\",Rahima,ilish,12.5,\n"
+    expect is_refused(run_book("--statement", broken_slip), "line 2: slip has a line break")
+  })
+}
+
+test "a no-break space doesn't split a fisher's total, and one alone is no name" with scenarios {
+  landing = header + "1,06:00,2,land,A1,Rahima,ilish,12.5,\n"
+  rows = """
+    1,06:10,2,land,A2\u{a0},Rahima\u{a0},\u{a0}ilish,3,1
+    1,06:20,3,land,B1,"Das, Gopal\u{a0} ",rui,4,
+    1,07:00,2,correct,A2,\u{a0} Rahima,ilish\u{a0},3.5,1
+
+    """
+
+  stdout = "fisher,species,catches,kg\nRahima,ilish,2,16.00\n\"Das, Gopal\",rui,1,4.00\n"
+  with_tool(() => {
+    expect run_book("--statement --loss 0 --battery 0", landing + rows) == CommandResult { stdout }
+
+    nameless = landing + "1,06:10,2,land,A2,\u{a0},rui,3,\n"
+    expect is_refused(run_book("--statement", nameless), "line 3: fisher is empty")
+  })
+}
