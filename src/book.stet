@@ -31,12 +31,15 @@ pub table Problem      | message: LogLine {
   too_many_corrections | "a slip can't be corrected over 100000 times"
 }
 
+// What a book calls a slip, a fisher or a species.
+type Name = Text where not it.is_empty() and not it.has('\n') and not it.has('\r')
+
 // A row that's right in itself. Whether it can be played depends on those before it in time.
 type Row {
   line: Size,
   at: Duration,
   phone: PhoneId,
-  slip: Text,
+  slip: Name,
   deed: Deed,
   missed_by: List<PhoneId>,
 }
@@ -46,8 +49,8 @@ type Deed = land(Catch) | correct(Catch) | withdraw
 type RowReader {
   phones: PhoneCount,
   days: Int,
-  fishers: Map<Text, Fisher> = Map(),
-  species: Map<Text, Species> = Map(),
+  fishers: Map<Name, Fisher> = Map(),
+  species: Map<Name, Species> = Map(),
 }
 
 pub fn read(text: Str, phones: PhoneCount, days: Int) -> Day {
@@ -147,7 +150,7 @@ fn weight_in(cell: Str) -> Weight? {
 // What the rows so far have done with a slip.
 type SlipState { phone: PhoneId, serial: Serial, corrections: Int = 0, is_withdrawn: Bool = false }
 
-type Slips { by_label: Map<Text, SlipState> = Map(), last_serials: Map<PhoneId, Serial> = Map() }
+type Slips { by_label: Map<Name, SlipState> = Map(), last_serials: Map<PhoneId, Serial> = Map() }
 
 fn entries_for(rows: [Row]) -> List<Entry> {
   var slips = Slips {}, entries = List<Entry>()

@@ -111,3 +111,41 @@ test "no cell crashes the reader" (at: u8, cell: Text) {
   cells[Int(at) % cells.size] = cell
   _ = with_rows(cells.join(",")) catch _ { return }
 }
+
+table Piece       | text: Str {
+  letter          | "র"
+  accented_letter | "à"  // This ends in the same byte as a no-break space.
+  space           | " "
+  tab             | "\t"
+  no_break_space  | "\u{a0}"
+  line_feed       | "\n"
+  carriage_return | "\r"
+}
+
+type Pieces = List<Piece> where it.size <= 6
+
+test "a slip or a name runs from its first letter to its last, on one line" (pieces: Pieces) {
+  (column, empty, broken) = each(
+    (4, Problem.no_slip, "slip has a line break"),
+    (5, Problem.no_fisher, "fisher has a line break"),
+    (6, Problem.no_species, "species has a line break"),
+  )
+
+  var cells = first_row.split(',').map(cell => "{cell}")
+  cells[column] = "\"{pieces.map(piece => piece.text).join("")}\""
+  typed = cells.join(",")
+  first = pieces.find_where(piece => piece is :letter | :accented_letter) else 0
+  last = pieces.find_last_where(piece => piece is :letter | :accented_letter) else -1
+  name = pieces[first..last + 1]
+  if name.is_empty() {
+    expect refusal(typed) == (2, empty)
+  } else if name.any(piece => piece is :line_feed | :carriage_return) {
+    expect refusal(typed) is some((2, problem)) and "{problem.message}".starts_with(broken)
+  } else {
+    // A correction that spells it plainly finds the same slip, and adds no second name.
+    cells[3] = "correct"
+    cells[column] = name.map(piece => piece.text).join("")
+    day = with_rows(typed + cells.join(","))
+    expect day.fishers == [cells[5]] and day.species == [cells[6]]
+  }
+}
