@@ -17,6 +17,8 @@
 7. At every moment, each phone counts a slip once at most, in the newest version that it has got,
    and never after getting its withdrawal.
 8. With a tag, every text that a phone sends begins with the tag and one space.
+9. No book is played whose slips, fishers or species include an empty one, or one with a line break
+   inside.
 
 ## Other rules
 - A record has room for 99 phones, 99,999 landings on each, 10,000 fishers, 100 species and
@@ -59,6 +61,8 @@
   Every change reaches every phone, even one that a later change has replaced.
 - In a book, numbers are plain digits, with no sign or exponent, and `1.500` has too many decimals.
   Tabs around a cell are dropped as spaces are, and so are spaces just inside its quotes.
+- A line break is an LF or a CR. One at either end of a quoted cell's text is dropped, and not
+  refused. A no-break space outside a cell's quotes isn't part of its text, and is refused as bad CSV.
 - A row of nothing but commas is a blank line, and `6:30` is read as `06:30`.
 - A refusal names the first row that's wrong in itself, or else the first that can't be played. A
   row that spans lines is named by its first, unless its quotes go wrong on a later one.

@@ -54,8 +54,10 @@ run.
   order, and ties in file order.
 - `land` records a new slip, `correct` replaces its fisher, species and weight, and `withdraw` takes
   it out for good. Only the phone that landed a slip may change it.
-- `kg` is 0.01 to 999.99. A book may name 10,000 fishers and 100 species, which are compared
-  exactly.
+- `kg` is 0.01 to 999.99. A book may name 10,000 fishers and 100 species.
+- Spaces and no-break spaces at the ends of a cell are dropped, and names are otherwise compared
+  exactly. A slip, fisher or species can't be empty, or have a line break inside it, as it would
+  with a ditto mark `"` in two rows.
 - `missed_by` lists the other phones that miss the entry's free copy, and so need texts.
 
 A book that breaks a rule is refused, with the line and the reason. The report marks each recovered

@@ -5,6 +5,7 @@ import ./record { Catch, Fisher, Kg, PhoneId, Serial, Species, Weight }
 import ./version
 
 const header = "day,time,phone,action,slip,fisher,species,kg,missed_by"
+const no_break_space = "\u{a0}"
 
 pub data Refusal { line: Size, problem: Problem }
 
@@ -18,6 +19,9 @@ pub table Problem      | message: LogLine {
   no_slip              | "slip is empty"
   no_fisher            | "fisher is empty"
   no_species           | "species is empty"
+  broken_slip          | "slip has a line break inside it, perhaps from a stray quote"
+  broken_fisher        | "fisher has a line break inside it, perhaps from a stray quote"
+  broken_species       | "species has a line break inside it, perhaps from a stray quote"
   bad_weight           | "kg has to be from 0.01 to 999.99, with two decimals at most"
   withdrawal_has_catch | "withdraw has to leave fisher, species and kg empty"
   bad_missed_by        | "missed_by has to list other phones, separated by spaces"
@@ -56,13 +60,13 @@ type RowReader {
 pub fn read(text: Str, phones: PhoneCount, days: Int) -> Day {
   strict = csv.repair(text, ',', csv.Leniency { trim_around_quotes: true })
   var lines = csv.reader(strict, ',')
-  if not next_row(edit lines) or lines.row.map(cell => cell.trim()) != header.split(',').list() {
+  if not next_row(edit lines) or lines.row.map(cell => trimmed(cell)) != header.split(',').list() {
     fail Refusal { line: lines.line, problem: :wrong_header }
   }
 
   var reader = RowReader { phones, days }, rows = List<Row>()
   while next_row(edit lines) {
-    row = reader.row(lines.line, lines.row.map(cell => cell.trim())) catch problem {
+    row = reader.row(lines.line, lines.row.map(cell => trimmed(cell))) catch problem {
       fail Refusal { line: lines.line, problem }
     }
 
@@ -87,13 +91,23 @@ fn next_row(edit lines: csv.Reader) -> Bool {
   false
 }
 
+// Drops any mix of ASCII whitespace and no-break spaces from both ends.
+fn trimmed(cell: Str) -> Str {
+  var rest = cell.trim()
+  while rest.starts_with(no_break_space) or rest.ends_with(no_break_space) {
+    rest = rest.trim_prefix(no_break_space).trim_suffix(no_break_space).trim()
+  }
+
+  rest
+}
+
 fn RowReader.row(edit self, line: Size, cells: [Str]) -> Row {
-  [day_cell, time, phone_cell, action, slip, fisher, species, kg, missed] =
+  [day_cell, time, phone_cell, action, slip_cell, fisher, species, kg, missed] =
     cells else fail Problem.wrong_cell_count
   day = number_in(day_cell, 1, @days) else fail Problem.bad_day
   at = 24h * (day - 1) + (time_of_day(time) else fail Problem.bad_time)
   phone = number_in(phone_cell, 1, @phones) else fail Problem.bad_phone
-  if slip.is_empty() { fail Problem.no_slip }
+  slip = name_in(slip_cell, :no_slip, :broken_slip)
   deed: Deed = match action {
     "land" => :land(@landed(fisher, species, kg))
     "correct" => :correct(@landed(fisher, species, kg))
@@ -113,9 +127,9 @@ fn RowReader.row(edit self, line: Size, cells: [Str]) -> Row {
 }
 
 // A new name goes at the end of its list.
-fn RowReader.landed(edit self, fisher: Str, species: Str, kg: Str) -> Catch {
-  if fisher.is_empty() { fail Problem.no_fisher }
-  if species.is_empty() { fail Problem.no_species }
+fn RowReader.landed(edit self, fisher_cell: Str, species_cell: Str, kg: Str) -> Catch {
+  fisher = name_in(fisher_cell, :no_fisher, :broken_fisher)
+  species = name_in(species_cell, :no_species, :broken_species)
   if not @fishers.has(fisher) {
     @fishers[fisher] = Fisher.of(@fishers.size) else fail Problem.too_many_fishers
   }
@@ -126,6 +140,11 @@ fn RowReader.landed(edit self, fisher: Str, species: Str, kg: Str) -> Catch {
 
   weight = weight_in(kg) else fail Problem.bad_weight
   Catch { fisher: @fishers[fisher], species: @species[species], weight }
+}
+
+fn name_in(cell: Str, if_empty: Problem, if_broken: Problem) -> Name {
+  if cell.is_empty() { fail if_empty }
+  Name.of(cell) else fail if_broken
 }
 
 fn number_in(cell: Str, low: Int, high: Int) -> Int? {

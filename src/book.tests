@@ -59,7 +59,7 @@ test refusal {
   "1,06:30,2,land,A1,Rahima,ilish,125,1 2"    => (2, :bad_missed_by)
   "1,06:30,2,land,A1,Rahima,ilish,125,5"      => (2, :bad_missed_by)
   "1,06:30,2,land,A1,Rahima,ilish,125,1;3"    => (2, :bad_missed_by)
-  "\n1,06:30,2,land,A1,\"a\nb\",rui,1,\n \nx" => (6, :wrong_cell_count)
+  "\n1,06:30,2,land,A1,\"ab\n\",rui,1,\n \nx" => (6, :wrong_cell_count)
 }
 
 test "a row that can't follow those before it in time is refused" {
