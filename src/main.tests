@@ -543,3 +543,40 @@ test "a no-break space doesn't split a fisher's total, and one alone is no name"
     expect is_refused(run_book("--statement", nameless), "line 3: fisher is empty")
   })
 }
+
+test "a phone that died owing an answer gives it 15 minutes after it's back on" with scenarios {
+  stdout = """
+    day 1 00:00  phone 1's battery dies
+    day 1 00:05  phone 1 is back on
+    day 1 04:03  phone 1's battery dies
+    day 1 04:08  phone 1 is back on
+    day 1 05:40  phone 1's battery dies
+    day 1 05:45  phone 1 is back on
+    day 1 09:06  phone 1's battery dies
+    day 1 09:11  phone 1 is back on
+    day 1 10:59  phone 2's battery dies
+    day 1 11:04  phone 2 is back on
+    day 1 11:31  phone 1's battery dies
+    day 1 11:36  phone 1 is back on
+    day 1 12:40  phone 2's battery dies
+    day 1 12:45  phone 2 is back on
+    day 1 18:48  phone 1's battery dies
+    day 1 18:53  phone 1 is back on
+    day 1 21:00  2 -> 1: 4 evaluations of snapshot 1 (60 characters)
+    day 1 21:05  phone 1's battery dies
+    day 1 21:10  phone 1 is back on
+    day 1 21:25  phone 1 recovers 1 catch
+    day 1 21:25  1 -> 2: confirms snapshot 1 (12 characters)
+
+    fisher,species,catches,kg
+    Rahima,ilish,1,12.50
+
+    """
+
+  with_tool(() => {
+    arguments = "--statement --phones 2 --loss 0 --repeats 0 --delay 0m --battery 20 --recharge 5m"
+      + " --timeline --seed 55"
+    rows = "1,20:00,2,land,A1,Rahima,ilish,12.5,1\n"
+    expect run_book(arguments, header + rows) == CommandResult { stdout }
+  })
+}
