@@ -159,12 +159,34 @@ test "an answer comes 15 minutes after the last evaluations" {
   expect babul.link.answer(edit babul.ledger, 25m) == :holds(5)
 }
 
-test "a dead battery forgets that an answer was due, until the partner tries again" {
-  var ana = holding(0, 5), babul = End {}
-  expect babul.link.receive(ana.next_offer(), babul.ledger, 0s) is none
-  babul.link.lose_memory()
-  expect babul.link.answer(edit babul.ledger, 1h) is none
-  expect babul.reply_to(ana.next_offer()) == :holds(5)
+type Minutes = Int where 0 <= it <= 20
+type Interval = evaluations_arrive | on(Minutes) | dead(Minutes)
+
+test "evaluations are answered once the phone has been on for 15 minutes with no more of them" (
+  intervals: List<Interval>,
+) {
+  var ana = holding(0, each(5, 200)), babul = End {}, minutes_left: Int? = none
+  offer = ana.next_offer()
+  for interval in intervals + [Interval.on(20)] {
+    match interval {
+      :evaluations_arrive => {
+        expect babul.link.receive(offer, babul.ledger, babul.now) is none
+        minutes_left = 15
+      }
+      :dead(minutes) => {
+        babul.link.lose_memory()
+        babul.now += 1m * minutes
+        minutes_left = minutes_left.map(_ => 15)
+      }
+      :on(minutes) => for _ in 0..minutes {
+        expect (babul.link.answer(edit babul.ledger, babul.now) is not none) == (minutes_left == 0)
+        babul.now += 1m
+        minutes_left = if minutes_left == 0 { none } else { minutes_left.map(left => left - 1) }
+      }
+    }
+
+    expect babul.link.is_idle(babul.ledger) == (minutes_left is none)
+  }
 }
 
 test "word from the partner puts the next offer an hour away, however slow the retries were" {
