@@ -49,6 +49,8 @@
   request about a snapshot that has been confirmed, or replaced by a newer offer.
 - A dead battery keeps the catches, the confirmations, the evaluations that have arrived and the
   record of those sent. It starts the waits above again.
+- A phone that died owing an answer gives it 15 minutes after it's back on, and the run waits for
+  that. Further evaluations, or another dead battery, start the 15 minutes again.
 - A dead phone misses the free copies. Its own entries wait on paper, in order, until it's on.
 - The network keeps a text for a dead phone for three hours. One that expires is in the timeline,
   but isn't counted as lost on the bill.

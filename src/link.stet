@@ -28,6 +28,7 @@ pub type Link {
   pub readonly collection: Collection = Collection(),
   offered: Snapshot = 0,  // The snapshot in our latest offer.
   next_point: Point = 0,  // Just past every point that has been sent.
+  reply: Reply = :not_owed,
   memory: Memory = Memory {},
 }
   // Only the partner's word or a solution changes what either end is believed to hold.
@@ -45,9 +46,12 @@ pub type Link {
 
 // The part that a dead battery wipes. Evaluations don't belong here, or a phone that often dies
 // would keep paying for them and never have enough.
-type Memory { answer_at: Duration? = none, heard_at: Duration = 0s, offer: Offer = :not_needed }
+type Memory { heard_at: Duration = 0s, offer: Offer = :not_needed }
 
 type Offer = not_needed | waiting(since: Duration) | sent(at: Duration, retry_wait: Duration)
+
+// An answer is interrupted from when the battery dies until the phone is back on.
+type Reply = not_owed | due(at: Duration) | interrupted
 
 pub fn Link.new(format: Format, pause: Duration) -> Link {
   claim result.confirmed == 0 and result.solved == 0
@@ -55,10 +59,13 @@ pub fn Link.new(format: Format, pause: Duration) -> Link {
   Link { format, pause }
 }
 
-pub fn Link.lose_memory(edit self) { @memory = Memory {} }
+pub fn Link.lose_memory(edit self) {
+  @memory = Memory {}
+  if @reply is :due(_) { @reply = :interrupted }
+}
 
 pub fn Link.is_idle(self, ledger: Ledger) -> Bool {
-  @confirmed == ledger.size() and @memory.answer_at is none
+  @confirmed == ledger.size() and @reply is :not_owed
 }
 
 // Whether any evaluations in the message are those of the snapshot of `numbers` that it names.
@@ -101,7 +108,7 @@ pub fn Link.receive(edit self, message: Message, ledger: Ledger, now: Duration) 
   match message {
     :values(batch) => {
       if batch.snapshot > @solved { @collection.add(batch) }
-      @memory.answer_at = now + answer_wait
+      @reply = :due(now + answer_wait)
     }
     :more(request) => if request.snapshot == @offered and @confirmed < @offered <= ledger.size() {
       @memory.offer = :sent(now, first_retry_wait)
@@ -198,8 +205,10 @@ pub fn Link.answer(edit self, edit ledger: Ledger, now: Duration) -> Message? {
     or sketch.solve(before, collected.snapshot, collected.evaluations) is some(theirs)
       and every number in ledger.numbers[..@confirmed] { theirs.has(number) }
 
-  if now < try @memory.answer_at { return none }
-  @memory.answer_at = none
+  if @reply is :interrupted { @reply = :due(now + answer_wait) }
+  :due(at) = @reply else return none
+  if now < at { return none }
+  @reply = :not_owed
   snapshot = @collection.snapshot
   if snapshot <= @solved { return :holds(@solved) }
 
