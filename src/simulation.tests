@@ -230,6 +230,16 @@ test "changes wait in order for a dead phone, behind the landing that they chang
   expect world.phones.all(phone => phone.ledger.tally().total(0) == 4)
 }
 
+test "phones that come back together record their paper in order, before that minute's entries" {
+  var world = World(calm)
+  for id in [2, 3] { world.switch_off(id) }
+  by_phone_3 = Entry { ..by_phone_2, phone: 3 }
+  world.play_minute([by_phone_3, by_phone_2, by_phone_3])
+  world.play_until(calm.recharge)
+  world.play_minute([Entry { ..by_phone_2, phone: office_id }])
+  expect world.recorded.map(number => record.Record.of(number).phone) == [3, 2, 3, 1]
+}
+
 test "a missed change costs what a missed catch does, however long the list is" {
   action = each(correction_to(9), Action.withdraw(1))
   change = Entry { at: 18h, phone: 2, action, missed_by: [1, 3] }

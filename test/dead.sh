@@ -29,3 +29,13 @@ awk 'BEGIN {
   }
 }' > month.csv
 run_out_of_days --book month.csv --recharge 9000h --days 365
+
+# Nor does paper cost time if some phones are on and texting, or if the dead ones come back.
+for phones in 2 4 9; do
+  for recharge in 2000h 9000h; do
+    for seed in 1 2 3; do
+      run_out_of_days --phones $phones --recharge $recharge --seed $seed --days 365 \
+        --catches 50000 --battery 20 --loss 100
+    done
+  done
+done
