@@ -96,12 +96,9 @@ fn World.is_on(self, id: PhoneId) -> Bool { not @dead_until.has(id) }
 fn World.note(edit self, take what: Happening) { @events.push(Event { at: @now, what }) }
 
 fn World.play_minute(edit self, entries: [Entry]) {
-  @recharge_batteries()
-  @on_paper.extend(entries)
-  for entry in replace(edit @on_paper, []) {
-    if @is_on(entry.phone) { @record(entry) } else { @on_paper.push(entry) }
-  }
-
+  // The paper may be long, so it's only looked through when a phone comes back on.
+  if @recharge_batteries() { @hand_out(replace(edit @on_paper, [])) }
+  @hand_out(entries)
   @deliver_texts()
   for id in 1..=@setup.phones {
     if @is_on(id) { @tick(id) }
@@ -109,6 +106,12 @@ fn World.play_minute(edit self, entries: [Entry]) {
 
   @drain_batteries()
   @now += 1m
+}
+
+fn World.hand_out(edit self, entries: [Entry]) {
+  for entry in entries {
+    if @is_on(entry.phone) { @record(entry) } else { @on_paper.push(entry) }
+  }
 }
 
 fn World.record(edit self, entry: Entry) {
@@ -163,11 +166,15 @@ fn World.switch_off(edit self, id: PhoneId) {
   @note(:died(id))
 }
 
-fn World.recharge_batteries(edit self) {
+// Returns whether any phone came back on.
+fn World.recharge_batteries(edit self) -> Bool {
+  dead_before = @dead_until.size
   for id in 1..=@setup.phones {
     if @dead_until.get(id) is some(until) and until <= @now {
       _ = @dead_until.swap_remove(id)
       @note(:recharged(id))
     }
   }
+
+  @dead_until.size < dead_before
 }
