@@ -64,6 +64,36 @@ test "two snapshots' evaluations don't add up to a solution" {
   expect babul.reply_to(ana.reply_to(request)) == :holds(201)
 }
 
+type Holder = both | only_ana | only_babul
+type Holders = List<Holder> where it.size <= 60
+
+test "the evaluations sent go by what was missed, whatever both get while texts are on their way" (
+  holders: Holders,
+  meanwhile: u8,
+) {
+  var ana = holding(0, 300), babul = holding(0, 300)
+  for at, holder in holders {
+    if holder != :only_babul { ana.ledger.add(300 + at) }
+    if holder != :only_ana { babul.ledger.add(300 + at) }
+  }
+
+  offered = ana.ledger.numbers
+  var message: Message? = ana.next_offer(), sent = 0
+  while message is some(:values(batch)) {
+    sent += batch.values.size
+    landed = List<Number>.filled_by(Int(meanwhile), at => 1000 * sent + at)
+    ana.ledger.add_all(landed)
+    babul.ledger.add_all(landed)
+    message = ana.reply_to(babul.reply_to(message))
+  }
+
+  expect ana.link.confirmed == offered.size and offered.all(number => babul.ledger.has(number))
+
+  // A miss may take two evaluations. The last request may be half as many again, in whole texts.
+  needed = 2 * holders.count(holder => holder != :both) + 3
+  expect sent <= (needed * 3 / 2).round_up(13)
+}
+
 test "a lost confirmation is sent again, even after a dead battery" {
   var ana = holding(0, 200), babul = holding(3, 200)
   _ = babul.reply_to(ana.next_offer())

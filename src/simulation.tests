@@ -98,6 +98,24 @@ test "lists that already agree cost two texts for each link, however long they a
   expect run(calm, day_for(calm, each(300, 3000), missed: 0)).texts().size == 4
 }
 
+type Hours = Int where 1 <= it <= 40
+type Crowd = Int where 2 <= it <= 30
+
+test "if nothing is missed, a crowd at each landing time costs just what one landing does" (
+  seed: Int,
+  hours: Hours,
+  crowd: Crowd,
+  loss: Loss,
+  repeats: Percent,
+  delay_minutes: u8,
+) {
+  conditions = Conditions { loss, repeats, max_delay: 1m * Int(delay_minutes) }
+  setup = Setup { ..calm, conditions, seed }
+  single = List.filled_by(hours * 6, at => Entry { ..by_phone_2, at: 10m * at })
+  crowded = single.flat_map(entry => List.filled(crowd, entry))
+  expect run(setup, crowded).texts().size == run(setup, single).texts().size
+}
+
 test "a catch that only one phone has reaches the others through the office" {
   var day = day_for(calm, 300, missed: 0)
   day[150] = Entry { ..day[150], phone: 3, missed_by: [1, 2] }
