@@ -19,6 +19,8 @@
 8. With a tag, every text that a phone sends begins with the tag and one space.
 9. No book is played whose slips, fishers or species include an empty one, or one with a line break
    inside.
+10. The bill goes by what the phones missed, and not by how many landings they all got while texts
+    were on their way.
 
 ## Other rules
 - A record has room for 99 phones, 99,999 landings on each, 10,000 fishers, 100 species and
@@ -43,6 +45,8 @@
   request for more starts those waits again.
 - A phone answers 15 minutes after the last evaluations arrive, in case more are on their way. It
   answers even if they were late or repeated, and pays for that text.
+- A phone that can't solve a snapshot asks for half as many evaluations again, or for as many as its
+  list is shorter by, if that's more. If landings come in meanwhile, a missed catch may take two.
 - No evaluation is sent twice. Those that the partner hadn't seen when it asked for more count
   toward its request, so a late or repeated request gets fewer, or none.
 - Evaluations of a newer snapshot replace those of an older one, and late ones are ignored. So is a

@@ -63,6 +63,20 @@ pub fn Collection.add(edit self, batch: Batch) {
   @next_point = max(@next_point, batch.first +% u32.wrap(batch.values.size))
 }
 
+// Returns the snapshot's whole list, or none if these evaluations aren't enough to be sure of it.
+//
+// Every landing since the snapshot was taken looks like a difference. So we also try our own
+// snapshot of the same size, which differs from theirs by twice what was missed, at most.
+pub fn Collection.solve(self, ours: [Number]) -> List<Number>? {
+  // Either way, it's a solution that passed its spare checks.
+  claim result == sketch.solve(ours, @snapshot, @evaluations)
+    or @snapshot < ours.size and result == sketch.solve(ours[..@snapshot], @snapshot, @evaluations)
+
+  theirs = sketch.solve(ours, @snapshot, @evaluations)
+  if theirs is not none or ours.size <= @snapshot { return theirs }
+  sketch.solve(ours[..@snapshot], @snapshot, @evaluations)
+}
+
 // Says what to ask for when these evaluations weren't enough. Returns none if they should have been
 // enough for any list, which means that one of them is wrong.
 //
@@ -72,7 +86,9 @@ pub fn Collection.request(self, our_size: Size, per_text: Size) -> Request? {
   require per_text > 0
 
   have = @evaluations.size
-  at_least = sketch.evaluations_for((@snapshot - our_size).abs())
+
+  // If our list is the longer, the gap says nothing, since it may all have been landed since.
+  at_least = sketch.evaluations_for(max(@snapshot - our_size, 0))
   at_most = sketch.evaluations_for(@snapshot)
   if have >= at_most { return none }
 

@@ -24,13 +24,15 @@ test "only the newest snapshot's evaluations are kept, in whatever order they co
   expect collection.request(9, per_text: 1)?.first == 7
 }
 
-test "a request covers the gap in sizes, or else half as many again, in whole texts" {
+test "a request covers what we're short by, or else half as many again, in whole texts" {
   expect with_evaluations(500, 13).request(400, per_text: 13)?.count == 91
   expect with_evaluations(500, 13).request(500, per_text: 13)?.count == 13
+  expect with_evaluations(500, 13).request(900, per_text: 13)?.count == 13
   expect with_evaluations(500, 100).request(500, per_text: 13)?.count == 52
 }
 
 test "a short list never costs more than its own size" {
-  expect with_evaluations(20, 13).request(5000, per_text: 1)?.count == 10
+  expect with_evaluations(20, 13).request(0, per_text: 1)?.count == 10
+  expect with_evaluations(20, 18).request(5000, per_text: 1)?.count == 5
   expect with_evaluations(20, 23).request(5000, per_text: 1) is none
 }

@@ -188,21 +188,20 @@ pub fn Link.answer(edit self, edit ledger: Ledger, now: Duration) -> Message? {
 
   // The ledger only changes by a solution that passed its checks, and then it gains just that.
   claim ledger.numbers == before
-    or sketch.solve(before, collected.snapshot, collected.evaluations) is some(theirs)
-      and every number: Number {
-        ledger.numbers.has(number) == (before.has(number) or theirs.has(number))
-      }
+    or collected.solve(before) is some(theirs) and every number: Number {
+      ledger.numbers.has(number) == (before.has(number) or theirs.has(number))
+    }
 
   // We only confirm a snapshot that we've solved, and we then have all of the solution's catches.
   claim if result is some(:holds(held)) { held == @solved }
   claim @solved == old @solved
-    or sketch.solve(before, @solved, collected.evaluations) is some(theirs)
+    or collected.solve(before) is some(theirs)
       and @solved == collected.snapshot
       and every number in theirs { ledger.numbers.has(number) }
 
   // Unless it says so, the partner is only believed to hold catches that were in the solution.
   claim @confirmed == old @confirmed
-    or sketch.solve(before, collected.snapshot, collected.evaluations) is some(theirs)
+    or collected.solve(before) is some(theirs)
       and every number in ledger.numbers[..@confirmed] { theirs.has(number) }
 
   if @reply is :interrupted { @reply = :due(now + answer_wait) }
@@ -212,8 +211,7 @@ pub fn Link.answer(edit self, edit ledger: Ledger, now: Duration) -> Message? {
   snapshot = @collection.snapshot
   if snapshot <= @solved { return :holds(@solved) }
 
-  theirs = sketch.solve(ledger.numbers, snapshot, @collection.evaluations)
-    else return @ask_for_more(ledger.size())
+  theirs = @collection.solve(ledger.numbers) else return @ask_for_more(ledger.size())
   ledger.add_all(theirs)
   @solved = snapshot
   @collection = Collection()
