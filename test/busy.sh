@@ -26,6 +26,21 @@ for landings in 500 5000 20000; do
   done
 done
 
+# A month on a poor network. Whole lists would take 10,500 texts.
+write_book 500 28 12
+for seed in $(seq 10); do
+  "$PROGRAM" --book book.csv --limit 70 --loss 50 --battery 10 --days 60 --seed "$seed" > out$seed &
+done
+wait
+for seed in $(seq 10); do
+  mv out$seed out
+  grep -qF "Every phone has the book's 14,000 catches." out
+  early=$(awk '$1 == "day" && $4 == 1 && $2 <= 28' out | wc -l)
+  late=$(awk '$1 == "day" && $4 == 1 && $2 > 28' out | wc -l)
+  expect_at_most "$early" "$late" "the office's recoveries after day 28, with seed $seed"
+  expect_at_most 10499 "$(texts_sent)" "texts for a month, with seed $seed"
+done
+
 # What's saved on such days mustn't be paid for on ordinary ones.
 total=0
 for seed in $(seq 100); do
