@@ -153,6 +153,41 @@ const by_phone_2 = Entry {
   missed_by: [],
 }
 
+// One of two phones misses some catches. Returns whether it recovers them within 90 days, though
+// there's never a quiet hour. Both get every later landing, even while they're dead.
+fn recovers_while_busy(setup: Setup, missed: Catches, by: PhoneId) -> Bool {
+  var world = World(Setup { ..setup, phones: 2 })
+  world.play_minute(List.filled(missed, Entry { ..by_phone_2, phone: 3 - by, missed_by: [by] }))
+  for later in 0..90 * 48 {
+    if world.recorded.all(number => world.phones[by - 1].ledger.has(number)) { return true }
+    for edit phone in world.phones { phone.keep(later, world.now) }
+    world.play_until(world.now + 30m)
+  }
+
+  false
+}
+
+test "missed catches are recovered though landings never pause, however slow or lossy the network" (
+  seed: Int,
+  missed: Catches,
+  loss: Loss,
+  repeats: Percent,
+  delay: Hours,
+  extra_room: u8,
+) {
+  conditions = Conditions { loss, repeats, max_delay: each(1m, 1h) * delay }
+  setup = Setup { ..calm, format: Format { limit: 28 + Int(extra_room) }, conditions, seed }
+  expect recovers_while_busy(setup, missed, by: each(1, 2))
+}
+
+test "missed catches are recovered though landings never pause, however often batteries die" (
+  seed: Int,
+  missed: Catches,
+  battery: Percent,
+) {
+  expect recovers_while_busy(Setup { ..calm, battery, seed }, missed, by: each(1, 2))
+}
+
 // Phone 2 has a catch that the office lacks, and will offer it at 1h. A text takes a minute.
 fn with_news() -> World {
   conditions = Conditions { ..calm.conditions, max_delay: 0s }
