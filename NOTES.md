@@ -21,6 +21,7 @@
    inside.
 10. The bill goes by what the phones missed, and not by how many landings they all got while texts
     were on their way.
+11. While texts get through, new landings never keep earlier missed catches from being recovered.
 
 ## Other rules
 - A record has room for 99 phones, 99,999 landings on each, 10,000 fishers, 100 species and
@@ -43,6 +44,8 @@
   waits twice as long, so that it hears from the others first.
 - An unanswered offer is repeated after 1, 2 and 4 hours, and then every 8 hours, without end. A
   request for more starts those waits again.
+- A repeated offer includes any later news, until the partner asks for more, however late. Then
+  offers keep to one snapshot, and news waits until what was asked about is confirmed.
 - A phone answers 15 minutes after the last evaluations arrive, in case more are on their way. It
   answers even if they were late or repeated, and pays for that text.
 - A phone that can't solve a snapshot asks for half as many evaluations again, or for as many as its

@@ -2,7 +2,8 @@
 //
 // A phone that has catches which its partner hasn't confirmed offers one text of evaluations. The
 // partner solves for what it lacks and confirms, or else asks for more. Only the offering side ever
-// retries, which makes up for any lost text and for a dead battery at either end.
+// retries, which makes up for any lost text and for a dead battery at either end. Once the partner
+// has asked for more, retries keep to the same snapshot, so that its evaluations add up.
 //
 // Times are measured from any fixed start.
 import ./collection { Collection }
@@ -27,6 +28,7 @@ pub type Link {
   solved: Snapshot = 0,                  // We hold this snapshot of the partner's.
   pub readonly collection: Collection = Collection(),
   offered: Snapshot = 0,  // The snapshot in our latest offer.
+  asked: Snapshot = 0,    // The newest that the partner has asked for more of.
   next_point: Point = 0,  // Just past every point that has been sent.
   reply: Reply = :not_owed,
   memory: Memory = Memory {},
@@ -38,6 +40,8 @@ pub type Link {
   claim every method except [receive, offer, evaluate] { @next_point == old @next_point }
   // Nor does it forget which snapshot was last offered.
   claim every method except [offer] { @offered == old @offered }
+  // Or that the partner has asked for more.
+  claim every method { @asked >= old @asked }
   // Evaluations only come in by `receive`. Other methods keep them as they are, or drop them all.
   claim every method except [receive] {
     identical(@collection, old @collection)
@@ -89,6 +93,9 @@ pub fn Link.receive(edit self, message: Message, ledger: Ledger, now: Duration) 
   // Nothing is sent of a snapshot that a later offer replaced, since the partner would ignore it.
   claim result is none or result is some(:values(batch)) and batch.snapshot == @offered
 
+  // A request is remembered even if it's late, since on a slow network they all are.
+  claim if message is :more(request) and request.snapshot <= @offered { @asked >= request.snapshot }
+
   // A batch that's still of use is collected as it came, and nothing else is.
   claim if message is :values(batch)
       and batch.snapshot > @solved
@@ -110,7 +117,9 @@ pub fn Link.receive(edit self, message: Message, ledger: Ledger, now: Duration) 
       if batch.snapshot > @solved { @collection.add(batch) }
       @reply = :due(now + answer_wait)
     }
-    :more(request) => if request.snapshot == @offered and @confirmed < @offered <= ledger.size() {
+    :more(request) => if request.snapshot <= @offered {
+      @asked = max(@asked, request.snapshot)
+      if request.snapshot < @offered or not (@confirmed < @offered <= ledger.size()) { return none }
       @memory.offer = :sent(now, first_retry_wait)
 
       // What the partner hadn't yet seen when it asked counts toward its request. If that was lost,
@@ -146,11 +155,10 @@ fn Link.evaluate(edit self, ledger: Ledger, snapshot: Snapshot, wanted: Size) ->
 pub fn Link.offer(edit self, ledger: Ledger, changed_at: Duration, now: Duration) -> Message? {
   claim if result is some(:values(batch)) { collection.is_batch_true_of(batch, ledger.numbers) }
   claim uses_points(result, old @next_point, @next_point)
-  claim if result is some(message) {
-    message is :values(batch) and batch.snapshot == @offered and @offered == ledger.size()
-  } else {
-    @offered == old @offered
-  }
+  claim if result is some(message) { message is :values(batch) and batch.snapshot == @offered }
+
+  // An offer has all the news, unless that would waste what the partner is still collecting.
+  claim @offered == if result is none or @asked > @confirmed { old @offered } else { ledger.size() }
 
   if @confirmed == ledger.size() {
     @memory.offer = :not_needed
@@ -174,8 +182,9 @@ pub fn Link.offer(edit self, ledger: Ledger, changed_at: Duration, now: Duration
     }
   }
 
+  if @asked <= @confirmed { @offered = ledger.size() }
+
   // A retry uses new points, so it still helps if only the answer was lost.
-  @offered = ledger.size()
   :values(@evaluate(ledger, @offered, wire.values_per_text(@format)))
 }
 

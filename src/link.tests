@@ -164,6 +164,17 @@ test "a late request for a snapshot that a newer offer has replaced costs nothin
   expect babul.reply_to(ana.reply_to(request)) == :holds(201)
 }
 
+test "after a request, news waits until that snapshot is confirmed, even past a dead battery" {
+  var ana = holding(0, 200), babul = holding(15, 200)
+  _lost = ana.reply_to(babul.reply_to(ana.next_offer()))
+  ana.ledger.add(999)
+  if each(false, true) { ana.link.lose_memory() }
+
+  confirmation = babul.reply_to(ana.next_offer())
+  expect confirmation == :holds(200) and ana.reply_to(confirmation) is none
+  expect babul.reply_to(ana.next_offer()) == :holds(201)
+}
+
 test "a request that its confirmation overtook costs nothing" {
   var ana = holding(0, 200)
   _ = ana.next_offer()
