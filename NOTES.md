@@ -55,7 +55,8 @@
 - Evaluations of a newer snapshot replace those of an older one, and late ones are ignored. So is a
   request about a snapshot that has been confirmed, or replaced by a newer offer.
 - A dead battery keeps the catches, the confirmations, the evaluations that have arrived and the
-  record of those sent. It starts the waits above again.
+  record of those sent and asked for. It starts the waits above again, except for the 12 hours. If
+  those are up, the phone offers an hour after it's back on, and the office after two.
 - A phone that died owing an answer gives it 15 minutes after it's back on, and the run waits for
   that. Further evaluations, or another dead battery, start the 15 minutes again.
 - A dead phone misses the free copies. Its own entries wait on paper, in order, until it's on.

@@ -27,9 +27,10 @@ pub type Link {
   pub readonly confirmed: Snapshot = 0,  // The partner holds this snapshot of ours.
   solved: Snapshot = 0,                  // We hold this snapshot of the partner's.
   pub readonly collection: Collection = Collection(),
-  offered: Snapshot = 0,  // The snapshot in our latest offer.
-  asked: Snapshot = 0,    // The newest that the partner has asked for more of.
-  next_point: Point = 0,  // Just past every point that has been sent.
+  offered: Snapshot = 0,         // The snapshot in our latest offer.
+  asked: Snapshot = 0,           // The newest that the partner has asked for more of.
+  next_point: Point = 0,         // Just past every point that has been sent.
+  news_since: Duration? = none,  // When we got the first catch that has yet to be offered.
   reply: Reply = :not_owed,
   memory: Memory = Memory {},
 }
@@ -160,6 +161,8 @@ pub fn Link.offer(edit self, ledger: Ledger, changed_at: Duration, now: Duration
   // An offer has all the news, unless that would waste what the partner is still collecting.
   claim @offered == if result is none or @asked > @confirmed { old @offered } else { ledger.size() }
 
+  has_news = ledger.size() > max(@offered, @confirmed)
+  @news_since = if has_news { @news_since else now } else { none }
   if @confirmed == ledger.size() {
     @memory.offer = :not_needed
     return none
@@ -173,7 +176,10 @@ pub fn Link.offer(edit self, ledger: Ledger, changed_at: Duration, now: Duration
     :waiting(since) => {
       // After a dead battery, `since` is the latest of these, and starts the pause again.
       quiet_since = max(since, max(changed_at, @memory.heard_at))
-      if now < min(quiet_since + @pause, since + @pause * most_pauses_to_wait) { return none }
+
+      // It doesn't start the longest wait again, or a busy phone that often dies would never offer.
+      latest = max(since + @pause, (@news_since else since) + @pause * most_pauses_to_wait)
+      if now < min(quiet_since + @pause, latest) { return none }
       @memory.offer = :sent(now, first_retry_wait)
     }
     :sent(at, retry_wait) => {
@@ -182,7 +188,10 @@ pub fn Link.offer(edit self, ledger: Ledger, changed_at: Duration, now: Duration
     }
   }
 
-  if @asked <= @confirmed { @offered = ledger.size() }
+  if @asked <= @confirmed {
+    @offered = ledger.size()
+    @news_since = none
+  }
 
   // A retry uses new points, so it still helps if only the answer was lost.
   :values(@evaluate(ledger, @offered, wire.values_per_text(@format)))

@@ -256,6 +256,34 @@ test "landings that never pause hold an offer back for twelve hours at most" {
   }
 }
 
+// Lands a catch each minute until an offer is made, and returns the time.
+fn End.next_busy_offer(edit self) -> Duration {
+  loop {
+    @ledger.add(@ledger.size())
+    if @link.offer(@ledger, @now, @now) is not none { return @now }
+    @now += 1m
+  }
+}
+
+test "a dead battery starts the quiet hour again, but not the twelve hours" {
+  var ana = holding(0, 5)
+  expect ana.link.offer(ana.ledger, 0s, 0s) is none
+  ana.link.lose_memory()
+  (back_on, offered_at) = each((3h, 12h), (20h, 21h))
+  ana.now = back_on
+  expect ana.next_busy_offer() == offered_at
+}
+
+test "the twelve hours count from the first news that the last offer didn't have" {
+  var ana = End {}
+  expect ana.next_busy_offer() == 12h
+  ana.ledger.add(9999)
+  expect ana.link.offer(ana.ledger, 12h + 10m, 12h + 10m) is none
+  ana.now = 12h + 30m
+  expect ana.reply_to(Message.holds(ana.link.offered)) is none
+  expect ana.next_busy_offer() == 24h + 10m
+}
+
 test "a wrong evaluation is never applied, and doesn't block the link for good" {
   var ana = holding(0, 20), babul = holding(2, 20)
   var offer = ana.next_offer()
