@@ -1,9 +1,8 @@
 # Notes
 
 ## Open questions about the spec
-- **What if `--limit` has no room for the tag?** The shortest useful text is 28 characters, so with
-  `--tag PADMA` it's 34. Under a lower limit, a text would have to break rule 1 or rule 8. So those
-  options are refused with exit code 2, and the message gives the limit that the tag needs.
+- **Should the office also offer its news after 12 hours with no quiet one?** It waits 24, so that
+  its offers don't cross the other phones'.
 
 ## Rules that must always hold
 1. No text is longer than the character limit, counting any tag and its space.
@@ -34,6 +33,8 @@
 - The waits below are fixed, and suit texts that take minutes.
 - The limit has to leave 28 characters after any tag and its space, which holds one evaluation.
   However high it is, no text is longer than 1,000 characters, tag included.
+- A limit with no room for the tag is refused with exit code 2. The message gives the limit that the
+  tag needs, unless the limit is under 28, which is refused for that alone.
 - A tag takes room from the evaluations, so a run may need more texts. The report's figure for
   texting the whole list is for tagged texts too.
 - A phone with a tag ignores a text that doesn't begin with exactly that tag and one space. A phone
@@ -72,7 +73,7 @@
 - In a book, numbers are plain digits, with no sign or exponent, and `1.500` has too many decimals.
   Tabs around a cell are dropped as spaces are, and so are spaces just inside its quotes.
 - A line break is an LF or a CR. One at either end of a quoted cell's text is dropped, and not
-  refused. A no-break space outside a cell's quotes isn't part of its text, and is refused as bad CSV.
+  refused. A no-break space outside a cell's quotes is refused as bad CSV.
 - A row of nothing but commas is a blank line, and `6:30` is read as `06:30`.
 - A refusal names the first row that's wrong in itself, or else the first that can't be played. A
   row that spans lines is named by its first, unless its quotes go wrong on a later one.

@@ -501,6 +501,7 @@ test "a tag counts toward the limit, which has to leave room for an evaluation" 
 
     too_short = run_command("--tag PADMA --limit 33")
     expect is_refused(too_short, "--limit must be at least 34 with this --tag")
+    expect is_refused(run_command("--tag PADMA --limit 27"), "--limit: must be at least 28")
   })
 }
 
