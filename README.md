@@ -89,9 +89,13 @@ a phone's totals come from the newest version of each slip in it.
 2. The partner divides them by its own. Shared catches cancel, which leaves a small fraction whose
    roots are the differences. Finding `d` of those takes any `d + 1` evaluations, in any order.
 3. The partner checks the answer against two spare evaluations. If it passes, the partner adds the
-   catches and confirms. Otherwise it asks for more.
+   catches and confirms. Otherwise it asks for more, and the phone keeps to that snapshot until it's
+   solved, so that the evaluations add up.
 
-So the bill goes by the differences, and not by the length of the list. If the lists have little in
+Landings that came after the snapshot would look like differences, so the partner also tries its own
+list as it was when it had the snapshot's size. That takes two evaluations for each miss, at most.
+
+So the bill goes by what was missed, and not by the length of the list. If the lists have little in
 common, sending them whole is cheaper. The work grows with the square of the differences: the
 default run is instant, and `--catches 50000`, which recovers 4,600, takes about 10 seconds.
 
@@ -134,8 +138,7 @@ The rules:
    partner holds a catch only if it got a confirmation that covers the catch, or found the catch in
    solving the partner's list. Only tested: that the phones do end up agreeing and fall silent, on
    generated runs in which several phones act at once, batteries die, and texts are lost, repeated
-   and reordered. On a poor network they may recover nothing until the daily landings stop, as
-   REVIEWS.md shows.
+   and reordered.
 7. **Versions.** Proved: a phone never counts a version of a slip if it has got a newer one, or the
    withdrawal. It counts the newest exactly once, so long as it holds no rival versions, such as two
    different first corrections of one slip. A correction or withdrawal that a phone makes is of a
@@ -145,6 +148,16 @@ The rules:
 8. **The tag.** Proved: with `--tag`, every text that reaches the network begins with that tag and a
    space, and a text reads back as it was written for a phone with the same tag. Only tested: which
    tags and limits are refused, and that a text with another tag isn't read.
+9. **Names.** Each slip, fisher and species is checked as the book is read, and kept in a type that
+   can't be empty or hold a line break. Only tested: what's dropped from the ends of a cell, and the
+   line and reason in a refusal.
+10. **The bill while landings go on.** Only tested, on generated runs: landings that every phone gets
+    don't lengthen an exchange in which nothing was missed, and otherwise at most double the
+    evaluations that it needs. A longer day still has more exchanges.
+11. **Recovery while landings go on.** Proved: once a partner has asked for more, a phone keeps to
+    one snapshot until what was asked about is confirmed, even through a dead battery. Only tested:
+    that missed catches are then recovered, on generated runs with no quiet hour, and over a month
+    on a poor network.
 
 **The cost.** Proved: a phone only sends a partner evaluations of the snapshot that it last offered,
 and each batch starts where its record says that the last one ended, so as not to repeat any. Only
