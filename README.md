@@ -151,8 +151,8 @@ The rules:
 9. **Names.** Each slip, fisher and species is checked as the book is read, and kept in a type that
    can't be empty or hold a line break. Only tested: what's dropped from the ends of a cell, and the
    line and reason in a refusal.
-10. **The bill while landings go on.** Only tested, on generated runs: landings that every phone gets
-    don't lengthen an exchange in which nothing was missed, and otherwise at most double the
+10. **The bill while landings go on.** Only tested, on generated runs: landings that every phone
+    gets don't lengthen an exchange in which nothing was missed, and otherwise at most double the
     evaluations that it needs. A longer day still has more exchanges.
 11. **Recovery while landings go on.** Proved: once a partner has asked for more, a phone keeps to
     one snapshot until what was asked about is confirmed, even through a dead battery. Only tested:
