@@ -1,9 +1,5 @@
 # Notes
 
-## Open questions about the spec
-- **Should the office also offer its news after 12 hours with no quiet one?** It waits 24, so that
-  its offers don't cross the other phones'.
-
 ## Rules that must always hold
 1. No text is longer than the character limit, counting any tag and its space.
 2. Evaluations from different snapshots are never combined.
@@ -42,7 +38,7 @@
 - Each text sent costs one price, whatever its length, even if it's lost. A copy that the network
   repeats is free.
 - A phone with news offers it after a quiet hour, or after 12 hours if no hour is quiet. The office
-  waits twice as long, so that it hears from the others first.
+  waits for 2 quiet hours, or for 24 with no quiet spell, so that it hears from the others first.
 - An unanswered offer is repeated after 1, 2 and 4 hours, and then every 8 hours, without end. A
   request for more starts those waits again.
 - A repeated offer includes any later news, until the partner asks for more, however late. Then
