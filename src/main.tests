@@ -1,7 +1,21 @@
 // These tests run the real main on a simulated machine.
 import server/scenarios { CommandResult, run_command }
 
+const header = "day,time,phone,action,slip,fisher,species,kg,missed_by\n"
+
+// Two phones on a network that never loses, repeats or delays a text.
+const perfect_pair = "--phones 2 --loss 0 --repeats 0 --delay 0m"
+
 fn with_tool(scene: fn()) { scenarios.run(main, autostart: false, scene) }
+
+fn run_book(arguments: Str, text: Str) -> CommandResult {
+  scenarios.write_file("book.csv", text)
+  run_command("--book book.csv {arguments}")
+}
+
+fn is_refused(run: CommandResult, reason: Str) -> Bool {
+  run.exit_code == 2 and run.stdout == "" and run.stderr.contains(reason)
+}
 
 // The texts, lost texts, longest text and taka in the last row of the costs.
 fn overall_costs(arguments: Str) -> List<Text> {
@@ -96,8 +110,7 @@ test "an option that's out of range is refused" with scenarios {
       "--limit=27", "--phones=1", "--phones=100", "--catches=-1", "--loss=101", "--price=-1",
       "--price=0.001", "--delay=-1m", "--days=0",
     ] {
-      run = run_command(option)
-      expect run.exit_code == 2 and run.stdout == "" and run.stderr.contains(option.cut('=').0)
+      expect is_refused(run_command(option), option.cut('=').0)
     }
   })
 }
@@ -135,13 +148,6 @@ test "a statement says if it's incomplete" with scenarios {
   })
 }
 
-const header = "day,time,phone,action,slip,fisher,species,kg,missed_by\n"
-
-fn run_book(arguments: Str, text: Str) -> CommandResult {
-  scenarios.write_file("book.csv", text)
-  run_command("--book book.csv {arguments}")
-}
-
 test "a book's report has what was recovered, the totals and the bill" with scenarios {
   rows = """
     1,07:43,1,land,A1,Jamal,pangas,11.6,2
@@ -173,7 +179,7 @@ test "a book's report has what was recovered, the totals and the bill" with scen
     """
 
   with_tool(() => {
-    run = run_book("--phones 2 --loss 0 --repeats 0 --battery 0 --delay 0m", header + rows)
+    run = run_book("{perfect_pair} --battery 0", header + rows)
     expect run.exit_code == 0 and run.stdout == stdout and run.stderr == ""
   })
 }
@@ -277,10 +283,6 @@ test "a book may have no entries" with scenarios {
   })
 }
 
-fn is_refused(run: CommandResult, reason: Str) -> Bool {
-  run.exit_code == 2 and run.stdout == "" and run.stderr.contains(reason)
-}
-
 test "a wrong row is refused, with its line and the reason" with scenarios {
   landing = header + "1,06:30,2,land,A1,Rahima,ilish,125,\n"
   correction = "09:00,2,correct,A1,Rahima,ilish,12.5,\n"
@@ -369,7 +371,7 @@ test "the timeline and the bill give each text's length with its tag" with scena
     """
 
   with_tool(() => {
-    arguments = "--phones 2 --loss 0 --repeats 0 --battery 0 --delay 0m --timeline --tag PADMA"
+    arguments = "{perfect_pair} --battery 0 --timeline --tag PADMA"
     expect run_book(arguments, header + rows) == CommandResult { stdout }
   })
 }
@@ -479,8 +481,7 @@ test "a made-up day can have a tag" with scenarios {
     """
 
   with_tool(() => {
-    arguments = "--phones 2 --loss 0 --repeats 0 --battery 0 --delay 0m --catches 30 --missed 50"
-      + " --timeline --statement --tag 7"
+    arguments = "{perfect_pair} --battery 0 --catches 30 --missed 50 --timeline --statement --tag 7"
     expect run_command(arguments) == CommandResult { stdout }
   })
 }
@@ -575,8 +576,7 @@ test "a phone that died owing an answer gives it 15 minutes after it's back on" 
     """
 
   with_tool(() => {
-    arguments = "--statement --phones 2 --loss 0 --repeats 0 --delay 0m --battery 20 --recharge 5m"
-      + " --timeline --seed 55"
+    arguments = "{perfect_pair} --battery 20 --recharge 5m --statement --timeline --seed 55"
     rows = "1,20:00,2,land,A1,Rahima,ilish,12.5,1\n"
     expect run_book(arguments, header + rows) == CommandResult { stdout }
   })
