@@ -1,20 +1,16 @@
 // These tests run the real main on a simulated machine.
 import server/scenarios { CommandResult, run_command }
 
-const header = "day,time,phone,action,slip,fisher,species,kg,missed_by\n"
+pub const header = "day,time,phone,action,slip,fisher,species,kg,missed_by\n"
 
 // Two phones on a network that never loses, repeats or delays a text.
 const perfect_pair = "--phones 2 --loss 0 --repeats 0 --delay 0m"
 
-fn with_tool(scene: fn()) { scenarios.run(main, autostart: false, scene) }
+pub fn with_tool(scene: fn()) { scenarios.run(main, autostart: false, scene) }
 
-fn run_book(arguments: Str, text: Str) -> CommandResult {
+pub fn run_book(arguments: Str, text: Str) -> CommandResult {
   scenarios.write_file("book.csv", text)
   run_command("--book book.csv {arguments}")
-}
-
-fn is_refused(run: CommandResult, reason: Str) -> Bool {
-  run.exit_code == 2 and run.stdout == "" and run.stderr.contains(reason)
 }
 
 // The texts, lost texts, longest text and taka in the last row of the costs.
@@ -101,17 +97,6 @@ test "a run that leaves catches missing exits with 1" with scenarios {
     run = run_command("--loss 100 --days 2")
     expect run.exit_code == 1
     expect run.stdout.contains("Time ran out at day 3 00:00.\nPhone 1 still lacks")
-  })
-}
-
-test "an option that's out of range is refused" with scenarios {
-  with_tool(() => {
-    for option in [
-      "--limit=27", "--phones=1", "--phones=100", "--catches=-1", "--loss=101", "--price=-1",
-      "--price=0.001", "--delay=-1m", "--days=0",
-    ] {
-      expect is_refused(run_command(option), option.cut('=').0)
-    }
   })
 }
 
@@ -280,40 +265,6 @@ test "a book may have no entries" with scenarios {
     expect run_book("--statement", header)
       == CommandResult { stdout: "fisher,species,catches,kg\n" }
     expect run_book("", header).stdout.ends_with("\nEvery phone has the book's 0 catches.\n")
-  })
-}
-
-test "a wrong row is refused, with its line and the reason" with scenarios {
-  landing = header + "1,06:30,2,land,A1,Rahima,ilish,125,\n"
-  correction = "09:00,2,correct,A1,Rahima,ilish,12.5,\n"
-  with_tool(() => {
-    by_another = landing + "1,09:00,1,correct,A1,Rahima,ilish,12.5,\n"
-    expect is_refused(run_book("", by_another), "line 3: only the phone that landed")
-
-    too_late = landing + "2,{correction}1,18:00,2,withdraw,A1,,,,\n"
-    expect is_refused(
-      run_book("--statement", too_late),
-      "line 3: the slip has already been withdrawn",
-    )
-
-    too_fine =
-      header + "1,06:30,2,land,A1,Rahima,ilish,12.5,\n\n1,06:45,2,land,A2,Jamal,rui,3.125,\n"
-    expect is_refused(run_book("", too_fine), "line 4: kg has to be")
-    expect is_refused(run_book("--days 1 --timeline", landing + "2,{correction}"), "line 3: day")
-    expect is_refused(run_book("--phones 2", header + "1,06:30,3,land,A,B,c,1,"), "line 2: phone")
-    expect is_refused(run_book("", landing + "1,\"09:00"), "line 3: a quote isn't closed")
-  })
-}
-
-test "a book that can't be read is refused, and so are options for a made-up day" with scenarios {
-  with_tool(() => {
-    expect is_refused(run_command("--book book.csv"), "no such file")
-    expect is_refused(run_book("", "day,time\n"), "line 1: the header")
-    expect is_refused(run_book("--catches 500", header), "can't be given with --book")
-    expect is_refused(run_book("--missed 1", header), "can't be given with --book")
-
-    scenarios.write_file("book.csv", concat([header, [0xff]]))
-    expect is_refused(run_command("--book book.csv"), "UTF-8")
   })
 }
 
@@ -486,23 +437,11 @@ test "a made-up day can have a tag" with scenarios {
   })
 }
 
-test "a tag that isn't 1 to 16 plain letters or digits is refused" with scenarios {
-  with_tool(() => {
-    for tag in ["PADMA COOP", "", "MeghnaFishers2027", "পদ্মা", "৭", "é", "PADMA ", "A_B", "A\n"] {
-      expect is_refused(run_command("--catches 1 --tag '{tag}'"), "--tag: must be 1 to 16")
-    }
-  })
-}
-
-test "a tag counts toward the limit, which has to leave room for an evaluation" with scenarios {
+test "a tag counts toward the limit" with scenarios {
   with_tool(() => {
     for (limit, longest) in [(34, "34"), (160, "152"), (162, "162"), (5000, "994")] {
       expect overall_costs("--catches 100 --tag PADMA --limit {limit}")[2] == longest
     }
-
-    too_short = run_command("--tag PADMA --limit 33")
-    expect is_refused(too_short, "--limit must be at least 34 with this --tag")
-    expect is_refused(run_command("--tag PADMA --limit 27"), "--limit: must be at least 28")
   })
 }
 
@@ -513,22 +452,7 @@ test "whole lists are priced as tagged texts" with scenarios {
   })
 }
 
-test "a slip or a name with a line break inside is refused, at its row's first line"
-    with scenarios {
-  landing = header + "1,06:00,2,land,A1,Rahima,ilish,12.5,\n"
-  with_tool(() => {
-    same_fisher = landing + "1,06:10,2,land,A2,\",rui,3,\n1,06:20,2,land,A3,\",boal,4,\n"
-    expect is_refused(run_book("--statement", same_fisher), "line 3: fisher has a line break")
-
-    same_species = landing + "\n1,06:10,2,land,A2,Jamal,\",3,\n1,06:20,2,land,A3,Shefali,\",4,\n"
-    expect is_refused(run_book("", same_species), "line 4: species has a line break")
-
-    broken_slip = header + "1,06:00,2,land,\"A\r\n1\",Rahima,ilish,12.5,\n"
-    expect is_refused(run_book("--statement", broken_slip), "line 2: slip has a line break")
-  })
-}
-
-test "a no-break space doesn't split a fisher's total, and one alone is no name" with scenarios {
+test "a no-break space doesn't split a fisher's total" with scenarios {
   landing = header + "1,06:00,2,land,A1,Rahima,ilish,12.5,\n"
   rows = """
     1,06:10,2,land,A2\u{a0},Rahima\u{a0},\u{a0}ilish,3,1
@@ -540,9 +464,6 @@ test "a no-break space doesn't split a fisher's total, and one alone is no name"
   stdout = "fisher,species,catches,kg\nRahima,ilish,2,16.00\n\"Das, Gopal\",rui,1,4.00\n"
   with_tool(() => {
     expect run_book("--statement --loss 0 --battery 0", landing + rows) == CommandResult { stdout }
-
-    nameless = landing + "1,06:10,2,land,A2,\u{a0},rui,3,\n"
-    expect is_refused(run_book("--statement", nameless), "line 3: fisher is empty")
   })
 }
 
