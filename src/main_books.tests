@@ -55,6 +55,89 @@ test "a book's report lists every fisher that it names, and counts slips not wit
   })
 }
 
+// The office gets both landings, and misses the change to each.
+pub const missed_changes = """
+  1,06:00,2,land,A1,Rahima,ilish,125,
+  1,06:00,2,land,A2,Jamal,rui,4,
+  1,06:30,2,correct,A1,Rahima,ilish,12.5,1
+  1,06:30,2,withdraw,A2,,,,1
+
+  """
+
+test "a book's report marks the changes that were recovered" with scenarios {
+  stdout = """
+    Recovered catches
+    when         by phone  record    fisher  species     kg
+    day 1 07:46         1  02-00001  Rahima  ilish    12.50  correction
+    day 1 07:46         1  02-00002                          withdrawal
+
+    Totals on the office's phone
+    fisher     kg
+    Rahima  12.50
+    Jamal    0.00
+
+    Message costs
+    phone  texts  lost  longest  taka
+    1          1     0       12  1.25
+    2          1     0      103  1.25
+    all        2     0      103  2.50
+    Texting the whole list to each phone would take 1 text, or 1.25 taka, if none was lost.
+
+    The phones fell silent at day 1 07:48.
+    Every phone has the book's 1 catch.
+
+    """
+
+  with_tool(() => {
+    run = run_book("{perfect_pair} --battery 0 --price 1.25", header + missed_changes)
+    expect run == CommandResult { stdout }
+  })
+}
+
+test "if every text is lost, the report says which changes the office lacks" with scenarios {
+  stdout = """
+    day 1 07:30  2 -> 1: 8 evaluations of snapshot 5 (103 characters), lost
+    day 1 08:00  1 -> 2: 5 evaluations of snapshot 2 (71 characters), lost
+    day 1 08:30  2 -> 1: 8 evaluations of snapshot 5 (103 characters), lost
+    day 1 09:00  1 -> 2: 5 evaluations of snapshot 2 (71 characters), lost
+    day 1 10:30  2 -> 1: 8 evaluations of snapshot 5 (103 characters), lost
+    day 1 11:00  1 -> 2: 5 evaluations of snapshot 2 (71 characters), lost
+    day 1 14:30  2 -> 1: 8 evaluations of snapshot 5 (103 characters), lost
+    day 1 15:00  1 -> 2: 5 evaluations of snapshot 2 (71 characters), lost
+    day 1 22:30  2 -> 1: 8 evaluations of snapshot 5 (103 characters), lost
+    day 1 23:00  1 -> 2: 5 evaluations of snapshot 2 (71 characters), lost
+    day 2 06:30  2 -> 1: 8 evaluations of snapshot 5 (103 characters), lost
+    day 2 07:00  1 -> 2: 5 evaluations of snapshot 2 (71 characters), lost
+    day 2 14:30  2 -> 1: 8 evaluations of snapshot 5 (103 characters), lost
+    day 2 15:00  1 -> 2: 5 evaluations of snapshot 2 (71 characters), lost
+    day 2 22:30  2 -> 1: 8 evaluations of snapshot 5 (103 characters), lost
+    day 2 23:00  1 -> 2: 5 evaluations of snapshot 2 (71 characters), lost
+
+    No catch was recovered by text.
+
+    Totals on the office's phone
+    fisher      kg
+    Rahima  125.00
+    Jamal     4.00
+
+    Message costs
+    phone  texts  lost  longest  taka
+    1          8     8       71  4.00
+    2          8     8      103  4.00
+    all       16    16      103  8.00
+    Texting the whole list to each phone would take 1 text, or 0.50 taka, if none was lost.
+
+    Time ran out at day 3 00:00.
+    Phone 1 still lacks 1 correction and 1 withdrawal.
+
+    """
+
+  with_tool(() => {
+    run = run_book("--phones 2 --loss 100 --battery 0 --days 2 --timeline", header + missed_changes)
+    expect run == CommandResult { exit_code: 1, stdout }
+  })
+}
+
 test "a book's statement is that of the corrected book, on a bad network" with scenarios {
   rows = """
     1,06:30,2,land,A1,Rahima,ilish,125,1 3
@@ -154,6 +237,28 @@ test "a book may be as a spreadsheet saves it, and in Bengali" with scenarios {
   })
 }
 
+test "tabs and line breaks around a name are dropped, but its capitals count" with scenarios {
+  rows = """
+    ,,,,,,,,
+    1,6:30,2,land,A1,\tRahima\t," ilish ",2,1
+    1,06:40,2,land,A2,"Rahima\n",ilish,3,
+    1,06:50,1,land,B1,rahima,ilish,4,
+
+    """
+
+  stdout = """
+    fisher,species,catches,kg
+    Rahima,ilish,2,5.00
+    rahima,ilish,1,4.00
+
+    """
+
+  with_tool(() => {
+    run = run_book("{perfect_pair} --battery 0 --statement", header + rows)
+    expect run == CommandResult { stdout }
+  })
+}
+
 test "a no-break space doesn't split a fisher's total" with scenarios {
   landing = header + "1,06:00,2,land,A1,Rahima,ilish,12.5,\n"
   rows = """
@@ -166,6 +271,43 @@ test "a no-break space doesn't split a fisher's total" with scenarios {
   stdout = "fisher,species,catches,kg\nRahima,ilish,2,16.00\n\"Das, Gopal\",rui,1,4.00\n"
   with_tool(() => {
     expect run_book("--statement --loss 0 --battery 0", landing + rows) == CommandResult { stdout }
+  })
+}
+
+test "with no quiet spell, the office waits 24 hours to offer" with scenarios {
+  rows = """
+    1,00:00,1,land,A1,Rahima,rui,1.5,2
+    1,01:50,1,land,A2,Rahima,rui,1.5,2
+    1,03:40,1,land,A3,Rahima,rui,1.5,2
+    1,05:30,1,land,A4,Rahima,rui,1.5,2
+    1,07:20,1,land,A5,Rahima,rui,1.5,2
+    1,09:10,1,land,A6,Rahima,rui,1.5,2
+    1,11:00,1,land,A7,Rahima,rui,1.5,2
+    1,12:50,1,land,A8,Rahima,rui,1.5,2
+    1,14:40,1,land,A9,Rahima,rui,1.5,2
+    1,16:30,1,land,A10,Rahima,rui,1.5,2
+    1,18:20,1,land,A11,Rahima,rui,1.5,2
+    1,20:10,1,land,A12,Rahima,rui,1.5,2
+    1,22:00,1,land,A13,Rahima,rui,1.5,2
+    1,23:50,1,land,A14,Rahima,rui,1.5,2
+
+    """
+
+  stdout = """
+    day 2 00:00  1 -> 2: 13 evaluations of snapshot 14 (156 characters)
+    day 2 00:16  2 -> 1: asks for 13 more of snapshot 14 (23 characters)
+    day 2 00:17  1 -> 2: 13 evaluations of snapshot 14 (156 characters)
+    day 2 00:33  phone 2 recovers 14 catches
+    day 2 00:33  2 -> 1: confirms snapshot 14 (12 characters)
+
+    fisher,species,catches,kg
+    Rahima,rui,14,21.00
+
+    """
+
+  with_tool(() => {
+    run = run_book("{perfect_pair} --battery 0 --timeline --statement", header + rows)
+    expect run == CommandResult { stdout }
   })
 }
 

@@ -1,6 +1,7 @@
 // The options and books that the command refuses. book.tests has each rule about a row.
 import server/scenarios { CommandResult, run_command }
 import ./main { header, run_book, with_tool }
+import ./main_books { missed_changes }
 
 fn is_refused(run: CommandResult, reason: Str) -> Bool {
   run.exit_code == 2 and run.stdout == "" and run.stderr.contains(reason)
@@ -38,6 +39,7 @@ test "a book that can't be read is refused, and so are options for a made-up day
     expect is_refused(run_command("--book book.csv"), "no such file")
     expect is_refused(run_book("", "day,time\n"), "line 1: the header")
     expect is_refused(run_book("--catches 500", header), "can't be given with --book")
+    expect is_refused(run_book("--catches 5", header + missed_changes), "--catches")
     expect is_refused(run_book("--missed 1", header), "can't be given with --book")
 
     scenarios.write_file("book.csv", concat([header, [0xff]]))
@@ -64,6 +66,19 @@ test "a wrong row is refused, with its line and the reason" with scenarios {
     expect is_refused(run_book("--days 1 --timeline", landing + "2,{correction}"), "line 3: day")
     expect is_refused(run_book("--phones 2", header + "1,06:30,3,land,A,B,c,1,"), "line 2: phone")
     expect is_refused(run_book("", landing + "1,\"09:00"), "line 3: a quote isn't closed")
+  })
+}
+
+test "a row that's wrong in itself is named before one that can't be played" with scenarios {
+  rows = """
+    1,06:00,2,withdraw,A9,,,,
+    1,06:10,2,land,A1,Rahima,ilish,2,
+    1,24:00,2,land,A2,Jamal,rui,3,
+
+    """
+
+  with_tool(() => {
+    expect is_refused(run_book("", header + rows), "line 4: time has to be")
   })
 }
 
