@@ -1,8 +1,7 @@
 import ./landings { Entry, PhoneCount }
 import ./network { Conditions }
 import ./record { Catch }
-import ./simulation { Setup }
-import ./wire { Format }
+import ./simulation { Setup, calm }
 
 const perfect = Conditions { loss: 0, repeats: 0, max_delay: 0s }
 
@@ -20,10 +19,7 @@ fn small_day() -> Day {
 }
 
 fn played(conditions: Conditions, phones: PhoneCount = 2, day: Day = small_day()) -> Outcome {
-  format = Format { limit: 160 }
-  setup = Setup { phones, format, conditions, battery: 0, recharge: 0s, deadline: 24h, seed: 1 }
-
-  simulation.run(setup, day.entries)
+  simulation.run(Setup { ..calm, phones, conditions, deadline: 24h }, day.entries)
 }
 
 test time_text {

@@ -1,4 +1,5 @@
-const calm = Setup {
+// No text is lost and no battery dies. Tests here and in other files change what they need of it.
+pub const calm = Setup {
   phones: 3,
   format: Format { limit: 160 },
   conditions: Conditions { loss: 0, repeats: 0, max_delay: 10m },

@@ -1,7 +1,7 @@
 import ./book
 import ./network { Conditions, Percent }
 import ./record { Catch, Record }
-import ./simulation { Setup }
+import ./simulation { Setup, calm }
 import ./version { Version }
 import ./wire { Format }
 
@@ -28,7 +28,8 @@ test "rows follow the lists of names, and only cells that need it are quoted" {
   ]
 }
 
-// A slow model of a book, written from the ticket. A slip's phone comes from its label.
+// A slow model of a book, in which a phone counts each slip as the last line that it got left it.
+// It's kept apart from the code that it checks. A slip's phone comes from its label.
 type Few = Int where 0 <= it <= 2
 type Label = Int where 0 <= it <= 7
 data Fish { fisher: Few, species: Few, units: u16 }
@@ -85,16 +86,14 @@ fn modeled(lines: [Line], has_got: fn(Line) -> Bool) -> Text {
   expected
 }
 
-fn setup_for(conditions: Conditions, battery: Percent, days: Int, seed: Int) -> Setup {
-  format = Format { limit: 70 }
-  Setup { phones: 3, format, conditions, battery, recharge: 2h, deadline: 24h * days, seed }
-}
+const short_texts = Setup { ..calm, format: Format { limit: 70 } }
 
 test "with no texts, each phone counts the last copy that it got of each slip" (lines: Lines) {
   (kept, file) = written(lines)
   day = book.read(file, phones: 3, days: 6)
   no_texts = Conditions { loss: 100, repeats: 0, max_delay: 0s }
-  outcome = simulation.run(setup_for(no_texts, battery: 0, days: 6, seed: 1), day.entries)
+  setup = Setup { ..short_texts, conditions: no_texts, deadline: 24h * 6 }
+  outcome = simulation.run(setup, day.entries)
   for phone in outcome.phones {
     expect text(phone.ledger.tally(), day) == modeled(kept, line => not line.is_missed_by(phone.id))
   }
@@ -111,7 +110,8 @@ test "once texts get through, every phone has the corrected book and falls silen
   (kept, file) = written(lines)
   day = book.read(file, phones: 3, days: 365)
   conditions = Conditions { loss, repeats, max_delay: 1m * Int(delay_minutes) }
-  outcome = simulation.run(setup_for(conditions, battery, days: 365, seed), day.entries)
+  setup = Setup { ..short_texts, conditions, battery, deadline: 24h * 365, seed }
+  outcome = simulation.run(setup, day.entries)
   expect outcome.is_quiet and outcome.is_complete()
   for phone in outcome.phones {
     expect text(phone.ledger.tally(), day) == modeled(kept, _ => true)
