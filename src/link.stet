@@ -158,37 +158,14 @@ pub fn Link.offer(edit self, ledger: Ledger, changed_at: Duration, now: Duration
   claim uses_points(result, old @next_point, @next_point)
   claim if result is some(message) { message is :values(batch) and batch.snapshot == @offered }
 
-  // An offer has all the news, unless that would waste what the partner is still collecting.
+  // An offer has all the news, unless that would waste what the partner is still collecting. This
+  // spells the rule out and doesn't call `keeps_to_snapshot`, so that a mistake there can't hide.
   claim @offered == if result is none or @asked > @confirmed { old @offered } else { ledger.size() }
 
-  has_news = ledger.size() > max(@offered, @confirmed)
-  @news_since = if has_news { @news_since else now } else { none }
-  if @confirmed == ledger.size() {
-    @memory.offer = :not_needed
-    return none
-  }
-
-  match @memory.offer {
-    :not_needed => {
-      @memory.offer = :waiting(now)
-      return none
-    }
-    :waiting(since) => {
-      // After a dead battery, `since` is the latest of these, and starts the pause again.
-      quiet_since = max(since, max(changed_at, @memory.heard_at))
-
-      // It doesn't start the longest wait again, or a busy phone that often dies would never offer.
-      latest = max(since + @pause, (@news_since else since) + @pause * most_pauses_to_wait)
-      if now < min(quiet_since + @pause, latest) { return none }
-      @memory.offer = :sent(now, first_retry_wait)
-    }
-    :sent(at, retry_wait) => {
-      if now < at + retry_wait { return none }
-      @memory.offer = :sent(now, min(retry_wait * 2, longest_retry_wait))
-    }
-  }
-
-  if @asked <= @confirmed {
+  @update_waits(ledger.size(), now)
+  if not @is_offer_due(changed_at, now) { return none }
+  @memory.offer = :sent(now, @memory.offer.next_retry_wait())
+  if not @keeps_to_snapshot() {
     @offered = ledger.size()
     @news_since = none
   }
@@ -196,6 +173,42 @@ pub fn Link.offer(edit self, ledger: Ledger, changed_at: Duration, now: Duration
   // A retry uses new points, so it still helps if only the answer was lost.
   :values(@evaluate(ledger, @offered, wire.values_per_text(@format)))
 }
+
+// Starts the waits for an offer if there's something to offer, and stops them if there isn't.
+fn Link.update_waits(edit self, our_size: Size, now: Duration) {
+  has_news = our_size > max(@offered, @confirmed)
+  @news_since = if has_news { @news_since else now } else { none }
+  if @confirmed == our_size {
+    @memory.offer = :not_needed
+  } else if @memory.offer is :not_needed {
+    @memory.offer = :waiting(now)
+  }
+}
+
+fn Link.is_offer_due(self, changed_at: Duration, now: Duration) -> Bool {
+  match @memory.offer {
+    :not_needed => false
+    :waiting(since) => {
+      // After a dead battery, `since` is the latest of these, and starts the pause again.
+      quiet_since = max(since, max(changed_at, @memory.heard_at))
+
+      // It doesn't start the longest wait again, or a busy phone that often dies would never offer.
+      latest = max(since + @pause, (@news_since else since) + @pause * most_pauses_to_wait)
+      now >= min(quiet_since + @pause, latest)
+    }
+    :sent(at, retry_wait) => now >= at + retry_wait
+  }
+}
+
+// How long to wait for an answer to the offer that's about to be sent.
+fn Offer.next_retry_wait(self) -> Duration {
+  :sent(_, retry_wait) = self else return first_retry_wait
+  min(retry_wait * 2, longest_retry_wait)
+}
+
+// Whether the partner has asked for more of a snapshot that it has yet to confirm. Until it does,
+// offering a newer one would make it throw away the evaluations that it has collected.
+fn Link.keeps_to_snapshot(self) -> Bool { @asked > @confirmed }
 
 // Answers the partner's offer, if that's due, and adds the catches that it reveals.
 pub fn Link.answer(edit self, edit ledger: Ledger, now: Duration) -> Message? {
