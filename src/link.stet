@@ -118,17 +118,18 @@ pub fn Link.receive(edit self, message: Message, ledger: Ledger, now: Duration) 
       if batch.snapshot > @solved { @collection.add(batch) }
       @reply = :due(now + answer_wait)
     }
-    :more(request) => if request.snapshot <= @offered {
+    :more(request) => {
+      // Only a faulty or forged request is about a snapshot that we have yet to offer.
+      if request.snapshot > @offered { return none }
       @asked = max(@asked, request.snapshot)
-      if request.snapshot < @offered or not (@confirmed < @offered <= ledger.size()) { return none }
+      if not @is_on_offer(request.snapshot, ledger.size()) { return none }
       @memory.offer = :sent(now, first_retry_wait)
 
-      // What the partner hadn't yet seen when it asked counts toward its request. If that was lost,
-      // our retry will bring a new request.
+      // What the partner hadn't yet seen when it asked counts toward its request, so a repeated one
+      // gets nothing. If that was lost, our retry will bring a new request.
       unseen = @next_point -% request.first
-      if unseen < request.count {
-        return :values(@evaluate(ledger, @offered, Int(request.count - unseen)))
-      }
+      if unseen >= request.count { return none }
+      return :values(@evaluate(ledger, @offered, Int(request.count - unseen)))
     }
     :holds(snapshot) => if @confirmed < snapshot <= ledger.size() {
       @confirmed = snapshot
@@ -137,6 +138,12 @@ pub fn Link.receive(edit self, message: Message, ledger: Ledger, now: Duration) 
   }
 
   none
+}
+
+// Whether a request about this snapshot is still worth answering. It's too late once a newer offer
+// has replaced the snapshot, or the partner has confirmed it. And we have to hold all of it.
+fn Link.is_on_offer(self, snapshot: Snapshot, our_size: Size) -> Bool {
+  snapshot == @offered and @confirmed < snapshot <= our_size
 }
 
 fn Link.evaluate(edit self, ledger: Ledger, snapshot: Snapshot, wanted: Size) -> Batch {
