@@ -31,7 +31,7 @@ pub type Link {
   asked: Snapshot = 0,           // The newest that the partner has asked for more of.
   next_point: Point = 0,         // Just past every point that has been sent.
   news_since: Duration? = none,  // When we got the first catch that has yet to be offered.
-  reply: Reply = :not_owed,
+  owes_answer: Bool = false,     // Evaluations have arrived since our last answer.
   memory: Memory = Memory {},
 }
   // Only the partner's word or a solution changes what either end is believed to hold.
@@ -51,12 +51,9 @@ pub type Link {
 
 // The part that a dead battery wipes. Evaluations don't belong here, or a phone that often dies
 // would keep paying for them and never have enough.
-type Memory { heard_at: Duration = 0s, offer: Offer = :not_needed }
+type Memory { heard_at: Duration = 0s, offer: Offer = :not_needed, answer_at: Duration? = none }
 
 type Offer = not_needed | waiting(since: Duration) | sent(at: Duration, retry_wait: Duration)
-
-// An answer is interrupted from when the battery dies until the phone is back on.
-type Reply = not_owed | due(at: Duration) | interrupted
 
 pub fn Link.new(format: Format, pause: Duration) -> Link {
   claim result.confirmed == 0 and result.solved == 0
@@ -64,13 +61,10 @@ pub fn Link.new(format: Format, pause: Duration) -> Link {
   Link { format, pause }
 }
 
-pub fn Link.lose_memory(edit self) {
-  @memory = Memory {}
-  if @reply is :due(_) { @reply = :interrupted }
-}
+pub fn Link.lose_memory(edit self) { @memory = Memory {} }
 
 pub fn Link.is_idle(self, ledger: Ledger) -> Bool {
-  @confirmed == ledger.size() and @reply is :not_owed
+  @confirmed == ledger.size() and not @owes_answer
 }
 
 // Whether any evaluations in the message are those of the snapshot of `numbers` that it names.
@@ -116,7 +110,8 @@ pub fn Link.receive(edit self, message: Message, ledger: Ledger, now: Duration) 
   match message {
     :values(batch) => {
       if batch.snapshot > @solved { @collection.add(batch) }
-      @reply = :due(now + answer_wait)
+      @owes_answer = true
+      @memory.answer_at = now + answer_wait
     }
     :more(request) => {
       // Only a faulty or forged request is about a snapshot that we have yet to offer.
@@ -242,10 +237,15 @@ pub fn Link.answer(edit self, edit ledger: Ledger, now: Duration) -> Message? {
     or collected.solve(before) is some(theirs)
       and every number in ledger.numbers[..@confirmed] { theirs.has(number) }
 
-  if @reply is :interrupted { @reply = :due(now + answer_wait) }
-  :due(at) = @reply else return none
-  if now < at { return none }
-  @reply = :not_owed
+  if not @owes_answer { return none }
+
+  // If a dead battery wiped the time, the wait starts again now that the phone is back on.
+  answer_at = @memory.answer_at else now + answer_wait
+  @memory.answer_at = answer_at
+  if now < answer_at { return none }
+  @owes_answer = false
+  @memory.answer_at = none
+
   snapshot = @collection.snapshot
   if snapshot <= @solved { return :holds(@solved) }
 

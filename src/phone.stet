@@ -164,7 +164,8 @@ pub fn Phone.keep(edit self, number: Number, now: Duration) {
   if @ledger.add(number) { @changed_at = now }
 }
 
-// A phone forgets what it was waiting to do. Everything else is in storage, and survives.
+// A phone forgets when its offers and answers were due, so those waits start again. All else is in
+// storage and survives, including that it owes an answer, and how long its news has waited.
 pub fn Phone.lose_power(edit self) {
   for _, edit link in @links { link.lose_memory() }
 }
