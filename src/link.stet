@@ -8,7 +8,7 @@
 // Times are measured from any fixed start.
 import ./collection { Collection }
 import ./ledger { Ledger }
-import ./record { Number }
+import ./record { Number, PhoneId }
 import ./sketch { Point }
 import ./wire { Batch, Format, Message, Request, Snapshot }
 
@@ -17,8 +17,12 @@ const answer_wait = 15m
 const first_retry_wait = 1h
 const longest_retry_wait = 8h
 
-// An offer waits for a pause in the landings, but for no longer than this many pauses would take.
-// So two ends with different pauses don't give up waiting together, and both pay for an offer.
+// An offer waits for a pause in the landings. `pause_for` says which end waits for which.
+const short_pause = 1h
+const long_pause = 2h
+
+// With no pause, an offer waits for as long as this many would take. So two ends with different
+// pauses don't give up waiting together, and both pay for an offer.
 const most_pauses_to_wait = 12
 
 pub type Link {
@@ -54,6 +58,12 @@ pub type Link {
 type Memory { heard_at: Duration = 0s, offer: Offer = :not_needed, answer_at: Duration? = none }
 
 type Offer = not_needed | waiting(since: Duration) | sent(at: Duration, retry_wait: Duration)
+
+// The lower number waits longer. That keeps two offers from crossing, and lets the office hear from
+// everyone before it passes the news on.
+pub fn pause_for(id: PhoneId, partner: PhoneId) -> Duration {
+  if id < partner { long_pause } else { short_pause }
+}
 
 pub fn Link.new(format: Format, pause: Duration) -> Link {
   claim result.confirmed == 0 and result.solved == 0

@@ -58,9 +58,7 @@ pub fn Phone.new(id: PhoneId, partners: [PhoneId], format: Format) -> Phone {
   claim result.last_serial == 0
   claim every partner: PhoneId { result.has_one_snapshot(partner, []) }
 
-  // The lower number waits longer. That keeps two offers from crossing, and lets the office hear
-  // from everyone before it passes the news on.
-  links = Map.of(partners, partner => (partner, Link(format, if id < partner { 2h } else { 1h })))
+  links = Map.of(partners, partner => (partner, Link(format, link.pause_for(id, partner))))
   Phone { id, format, links }
 }
 
