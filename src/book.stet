@@ -1,6 +1,6 @@
 // Reads the cooperative's landing book, and refuses one that can't be played.
 import csv
-import ./landings { Action, Day, Entry, PhoneCount }
+import ./landings { Action, Schedule, Entry, PhoneCount }
 import ./record { Catch, Fisher, Kg, PhoneId, Serial, Species, Weight }
 import ./version
 
@@ -57,7 +57,7 @@ type RowReader {
   species: Map<Name, Species> = Map(),
 }
 
-pub fn read(text: Str, phones: PhoneCount, days: Int) -> Day {
+pub fn read(text: Str, phones: PhoneCount, days: Int) -> Schedule {
   strict = csv.repair(text, ',', csv.Leniency { trim_around_quotes: true })
   var lines = csv.reader(strict, ',')
   if not next_row(edit lines) or lines.row.map(cell => trimmed(cell)) != header.split(',').list() {
@@ -74,7 +74,7 @@ pub fn read(text: Str, phones: PhoneCount, days: Int) -> Day {
   }
 
   rows.sort_by(row => row.at)
-  Day {
+  Schedule {
     fishers: reader.fishers.keys(),
     species: reader.species.keys(),
     entries: entries_for(rows),

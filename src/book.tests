@@ -1,4 +1,4 @@
-fn with_rows(rows: Str) -> Day { read("{header}\n{rows}", phones: 4, days: 30) }
+fn with_rows(rows: Str) -> Schedule { read("{header}\n{rows}", phones: 4, days: 30) }
 
 fn refusal(rows: Str) -> (Int, Problem)? {
   _ = with_rows(rows) catch Refusal(e) { return (e.line, e.problem) }
@@ -8,7 +8,7 @@ fn refusal(rows: Str) -> (Int, Problem)? {
 const first_row = "1,06:30,2,land,A1,Rahima,ilish,125,\n"
 
 test "entries play in time order, ties in file order, and names keep the file's order" {
-  day = with_rows("""
+  schedule = with_rows("""
     30,23:59,2,withdraw,B,,,,
     2,00:00,2,correct,B,Jamal,rui,0.01,4  1
     1,6:30,2,land,A,Rahima,ilish,999.99,
@@ -16,10 +16,10 @@ test "entries play in time order, ties in file order, and names keep the file's 
     1,06:30,2,land,B,Jamal,ilish,7,3
     """)
 
-  expect day.fishers == ["Jamal", "Rahima", "rahima"] and day.species == ["rui", "ilish"]
-  expect day.entries.map(entry => (entry.at, entry.phone, entry.missed_by))
+  expect schedule.fishers == ["Jamal", "Rahima", "rahima"] and schedule.species == ["rui", "ilish"]
+  expect schedule.entries.map(entry => (entry.at, entry.phone, entry.missed_by))
     == [(390m, 2, []), (390m, 3, []), (390m, 2, [3]), (24h, 2, [4, 1]), (720h - 1m, 2, [])]
-  expect day.entries.map(entry => entry.action) == [
+  expect schedule.entries.map(entry => entry.action) == [
     :land(Catch { fisher: 1, species: 1, weight: 999.99 }),
     :land(Catch { fisher: 2, species: 0, weight: 1.50 }),
     :land(Catch { fisher: 0, species: 1, weight: 7 }),
@@ -145,7 +145,7 @@ test "a slip or a name runs from its first letter to its last, on one line" (pie
     // A correction that spells it plainly finds the same slip, and adds no second name.
     cells[3] = "correct"
     cells[column] = name.map(piece => piece.text).join("")
-    day = with_rows(typed + cells.join(","))
-    expect day.fishers == [cells[5]] and day.species == [cells[6]]
+    schedule = with_rows(typed + cells.join(","))
+    expect schedule.fishers == [cells[5]] and schedule.species == [cells[6]]
   }
 }

@@ -1,4 +1,4 @@
-// A day's landings and the changes to them, for the simulation to play out.
+// Landings and the changes to them, from a book or made up, for the simulation to play out.
 import random
 import ./network { Percent }
 import ./record { Catch, Kg, PhoneId, Serial }
@@ -16,12 +16,13 @@ pub data Entry {
   missed_by: List<PhoneId>,  // The others get a copy, if they're on.
 }
 
-// The entries are in order of time, and their fishers and species are positions in these lists.
-pub data Day {
+// All that's to be played, over any number of days. The entries are in order of time, and their
+// fishers and species are positions in these lists.
+pub data Schedule {
   fishers: List<Text>,
   species: List<Text>,
   entries: List<Entry>,
-  is_book: Bool = false,
+  is_book: Bool = false,  // False if the entries are made up.
 }
 
 pub fn Action.kind(self) -> Kind {
@@ -39,7 +40,7 @@ const sample_fishers: List<Text> = [
 const sample_species: List<Text> = ["ilish", "rui", "katla", "pangas", "boal", "chingri"]
 
 // Makes up landings between six in the morning and six in the evening.
-pub fn made_up(count: Size, phones: PhoneCount, missed: Percent, seed: Int) -> Day {
+pub fn made_up(count: Size, phones: PhoneCount, missed: Percent, seed: Int) -> Schedule {
   var rng = random.new(seed), entries = List<Entry>()
   for _ in 0..count {
     landed = Catch {
@@ -59,5 +60,5 @@ pub fn made_up(count: Size, phones: PhoneCount, missed: Percent, seed: Int) -> D
   }
 
   entries.sort_by(entry => entry.at)
-  Day { fishers: sample_fishers, species: sample_species, entries }
+  Schedule { fishers: sample_fishers, species: sample_species, entries }
 }

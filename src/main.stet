@@ -1,10 +1,10 @@
-// The command, which reads a book or makes up a day, plays it out and prints what happened.
+// The command, which reads a book or makes up landings, plays them and prints what happened.
 import cli
 import csv
 import io
 import ./bill { Price }
 import ./book
-import ./landings { Day, PhoneCount }
+import ./landings { Schedule, PhoneCount }
 import ./network { Conditions, Percent, Wait }
 import ./record
 import ./report
@@ -59,7 +59,7 @@ fn Options.setup(self) -> Setup {
   }
 }
 
-fn Options.day(self) -> Day {
+fn Options.schedule(self) -> Schedule {
   match @book {
     some(file) => book.read(io.read_text(file.path()), @phones, @days)
     none => landings.made_up(@catches else 500, @phones, @missed else 1, @seed)
@@ -85,7 +85,7 @@ fn main() -> u8 {
     return cli.report(cli.invalid("catches", "--limit must be at least {shortest} with this --tag"))
   }
 
-  day = options.day() catch e {
+  schedule = options.schedule() catch e {
     return match e {
       io.Error(reason) => io.report(2, "catches: {reason}")
       csv.ParseError(bad) => io.report(2, "catches: line {bad.line}: {bad.kind.message()}")
@@ -93,7 +93,7 @@ fn main() -> u8 {
     }
   }
 
-  outcome = simulation.run(options.setup(), day.entries) catch e {
+  outcome = simulation.run(options.setup(), schedule.entries) catch e {
     return io.report(2, "catches: phone {e.phone} can't record over {record.max_serial} catches")
   }
 
@@ -104,11 +104,11 @@ fn main() -> u8 {
   }
 
   if options.statement {
-    Console.print(statement.text(outcome.office().ledger.tally(), day).trim_suffix("\n"))
+    Console.print(statement.text(outcome.office().ledger.tally(), schedule).trim_suffix("\n"))
     if outcome.is_complete() { return 0 }
     return io.report(1, "catches: incomplete: time ran out before every phone had every entry")
   }
 
-  Console.print(report.summary(outcome, day, options.price).trim_end())
+  Console.print(report.summary(outcome, schedule, options.price).trim_end())
   if outcome.is_complete() { 0 } else { 1 }
 }

@@ -32,11 +32,11 @@ test "a run recovers every catch, and its seed repeats it" with scenarios {
 }
 
 test "each fisher's printed total is the sum of what they landed" with scenarios {
-  day = landings.made_up(500, phones: 4, missed: 1, seed: 1)
+  schedule = landings.made_up(500, phones: 4, missed: 1, seed: 1)
   with_tool(() => {
     output = run_command("").stdout
-    for fisher, name in day.fishers {
-      total = record.Kg.units(day.entries.sum(entry => {
+    for fisher, name in schedule.fishers {
+      total = record.Kg.units(schedule.entries.sum(entry => {
         if entry.action is :land(landed) and landed.fisher == fisher {
           landed.weight.units
         } else {
@@ -69,9 +69,9 @@ test "each option reaches the simulation" with scenarios {
     seed: 7,
   }
 
-  day = landings.made_up(60, phones: 3, missed: 25, seed: 7)
-  story =
-    simulation.run(setup, day.entries).events.map(event => timeline.line(event, setup.format.tag))
+  schedule = landings.made_up(60, phones: 3, missed: 25, seed: 7)
+  story = simulation.run(setup, schedule.entries).events
+    .map(event => timeline.line(event, setup.format.tag))
   with_tool(() => {
     arguments = "--phones 3 --limit 70 --loss 40 --repeats 30 --delay 45m --battery 15"
       + " --recharge 4h --days 2 --seed 7 --catches 60 --missed 25 --timeline"
@@ -102,11 +102,11 @@ test "a run that leaves catches missing exits with 1" with scenarios {
 }
 
 test "a made-up day's statement has each fisher's catches of each species" with scenarios {
-  day = landings.made_up(60, phones: 4, missed: 1, seed: 1)
+  schedule = landings.made_up(60, phones: 4, missed: 1, seed: 1)
   var expected = "fisher,species,catches,kg\n"
-  for fisher, name in day.fishers {
-    for species, fish in day.species {
-      weights = day.entries.filter_map(entry => {
+  for fisher, name in schedule.fishers {
+    for species, fish in schedule.species {
+      weights = schedule.entries.filter_map(entry => {
         :land(landed) = entry.action else return none
         if landed.fisher == fisher and landed.species == species {
           landed.weight.units

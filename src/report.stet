@@ -1,17 +1,17 @@
 // Puts a run into words: what was recovered, each fisher's total and what the texts cost.
 import unicode
 import ./bill { Price, Usage }
-import ./landings { Day }
+import ./landings { Schedule }
 import ./record { Number }
 import ./simulation { Event, Outcome }
 import ./version { Kind, Version }
 
-pub fn summary(outcome: Outcome, day: Day, price: Price) -> Text {
+pub fn summary(outcome: Outcome, schedule: Schedule, price: Price) -> Text {
   [
-    recoveries(outcome.events, day),
-    totals(outcome, day),
+    recoveries(outcome.events, schedule),
+    totals(outcome, schedule),
     costs(outcome, price),
-    verdict(outcome, day),
+    verdict(outcome, schedule),
   ].join("\n")
 }
 
@@ -37,12 +37,12 @@ pub fn numbers_text(numbers: [Number]) -> Text { kinds_text(kinds_in(numbers)) }
 
 fn kinds_in(numbers: [Number]) -> List<Kind> { version.all_in(numbers).map(each => each.kind()) }
 
-fn recoveries(events: [Event], day: Day) -> Text {
+fn recoveries(events: [Event], schedule: Schedule) -> Text {
   var rows: List<List<Text>> = [["when", "by phone", "record", "fisher", "species", "kg"]]
   for event in events {
     :recovered(id, numbers) = event.what else continue
     for each in version.all_in(numbers).sorted_by(each => (each.slip(), each.rank())) {
-      rows.push([time_text(event.at), "{id}"] + version_cells(each, day))
+      rows.push([time_text(event.at), "{id}"] + version_cells(each, schedule))
     }
   }
 
@@ -51,11 +51,15 @@ fn recoveries(events: [Event], day: Day) -> Text {
 }
 
 // A change is marked in a last column, which landings don't have.
-fn version_cells(recovered: Version, day: Day) -> List<Text> {
+fn version_cells(recovered: Version, schedule: Schedule) -> List<Text> {
   slip = recovered.slip()
   var cells: List<Text> = ["{slip.phone.zero_pad(2)}-{slip.serial.zero_pad(5)}"]
   cells += match recovered.landed() {
-    some(landed) => [day.fishers[landed.fisher], day.species[landed.species], "{landed.weight}"]
+    some(landed) => [
+      schedule.fishers[landed.fisher],
+      schedule.species[landed.species],
+      "{landed.weight}",
+    ]
     none => ["", "", ""]
   }
 
@@ -63,10 +67,10 @@ fn version_cells(recovered: Version, day: Day) -> List<Text> {
   cells
 }
 
-fn totals(outcome: Outcome, day: Day) -> Text {
+fn totals(outcome: Outcome, schedule: Schedule) -> Text {
   var rows: List<List<Text>> = [["fisher", "kg"]]
   tally = outcome.office().ledger.tally()
-  for fisher, name in day.fishers { rows.push([name, "{tally.total(fisher)}"]) }
+  for fisher, name in schedule.fishers { rows.push([name, "{tally.total(fisher)}"]) }
   "Totals on the office's phone\n" + unicode.format_table(rows, [:left, :right])
 }
 
@@ -89,20 +93,20 @@ fn cost_cells(name: Str, usage: Usage, price: Price) -> List<Text> {
   [name, "{usage.texts}", "{usage.lost}", "{usage.longest}", "{price * usage.texts}"]
 }
 
-fn verdict(outcome: Outcome, day: Day) -> Text {
+fn verdict(outcome: Outcome, schedule: Schedule) -> Text {
   ending = if outcome.is_quiet { "The phones fell silent" } else { "Time ran out" }
   var text = "{ending} at {time_text(outcome.ended_at)}.\n"
   if outcome.is_complete() {
-    whose = if day.is_book { "book's" } else { "day's" }
-    catches = day.entries.count(entry => entry.action is :land(_))
-      - day.entries.count(entry => entry.action is :withdraw(_))
+    whose = if schedule.is_book { "book's" } else { "day's" }
+    catches = schedule.entries.count(entry => entry.action is :land(_))
+      - schedule.entries.count(entry => entry.action is :withdraw(_))
     return text + "Every phone has the {whose} {catches_text(catches)}.\n"
   }
 
   unrecorded = outcome.unrecorded.map(entry => entry.action.kind())
   for phone in outcome.phones {
     var lacking = kinds_in(outcome.recorded.filter(number => not phone.ledger.has(number)))
-    if day.is_book { lacking += unrecorded }
+    if schedule.is_book { lacking += unrecorded }
     if not lacking.is_empty() {
       text += "Phone {phone.id} still lacks {kinds_text(lacking)}.\n"
     }

@@ -6,7 +6,7 @@ import ./simulation { Setup, calm }
 const perfect = Conditions { loss: 0, repeats: 0, max_delay: 0s }
 
 // The office misses the second of two alike catches, and phone 2 misses the office's one.
-fn small_day() -> Day {
+fn three_landings() -> Schedule {
   ilish = Catch { fisher: 0, species: 0, weight: 2.25 }
   rui = Catch { fisher: 1, species: 1, weight: 11.00 }
   entries: List<Entry> = [
@@ -15,11 +15,15 @@ fn small_day() -> Day {
     Entry { at: 6h, phone: 1, action: :land(rui), missed_by: [2] },
   ]
 
-  Day { fishers: ["Rahima", "Jamal"], species: ["ilish", "rui"], entries }
+  Schedule { fishers: ["Rahima", "Jamal"], species: ["ilish", "rui"], entries }
 }
 
-fn played(conditions: Conditions, phones: PhoneCount = 2, day: Day = small_day()) -> Outcome {
-  simulation.run(Setup { ..calm, phones, conditions, deadline: 24h }, day.entries)
+fn played(
+  conditions: Conditions,
+  phones: PhoneCount = 2,
+  schedule: Schedule = three_landings(),
+) -> Outcome {
+  simulation.run(Setup { ..calm, phones, conditions, deadline: 24h }, schedule.entries)
 }
 
 test time_text {
@@ -29,7 +33,7 @@ test time_text {
 }
 
 test "a summary has each recovered catch, the totals and the bill" {
-  expect summary(played(perfect), small_day(), 0.50) == """
+  expect summary(played(perfect), three_landings(), 0.50) == """
     Recovered catches
     when         by phone  record    fisher  species     kg
     day 1 07:16         1  02-00002  Rahima  ilish     2.25
@@ -54,10 +58,10 @@ test "a summary has each recovered catch, the totals and the bill" {
 }
 
 test "an unfinished run says what's missing" {
-  unrecorded = small_day().entries[..2]
+  unrecorded = three_landings().entries[..2]
   outcome = Outcome { ..played(Conditions { ..perfect, loss: 100 }), unrecorded }
-  expect recoveries(outcome.events, small_day()) == "No catch was recovered by text.\n"
-  expect verdict(outcome, small_day()) == """
+  expect recoveries(outcome.events, three_landings()) == "No catch was recovered by text.\n"
+  expect verdict(outcome, three_landings()) == """
     Time ran out at day 2 00:00.
     Phone 1 still lacks 1 catch.
     Phone 2 still lacks 1 catch.
@@ -67,7 +71,7 @@ test "an unfinished run says what's missing" {
 }
 
 test "when the phones disagree, the totals are the office's" {
-  expect totals(played(Conditions { ..perfect, loss: 100 }), small_day())
+  expect totals(played(Conditions { ..perfect, loss: 100 }), three_landings())
     .ends_with("Rahima   2.25\nJamal   11.00\n")
 }
 
@@ -76,16 +80,16 @@ test "whole lists are priced for every link" {
 }
 
 // Phone 2 then corrects its second catch and withdraws its first, and the office misses both.
-fn changed_day() -> Day {
-  var day = small_day()
+fn with_changes() -> Schedule {
+  var schedule = three_landings()
   rui = Catch { fisher: 1, species: 1, weight: 3 }
-  day.entries.push(Entry { at: 6h, phone: 2, action: :correct(2, rui), missed_by: [1] })
-  day.entries.push(Entry { at: 6h, phone: 2, action: :withdraw(1), missed_by: [1] })
-  day
+  schedule.entries.push(Entry { at: 6h, phone: 2, action: :correct(2, rui), missed_by: [1] })
+  schedule.entries.push(Entry { at: 6h, phone: 2, action: :withdraw(1), missed_by: [1] })
+  schedule
 }
 
 test "recovered changes are marked, under the record that they change" {
-  expect recoveries(played(perfect, day: changed_day()).events, changed_day()) == """
+  expect recoveries(played(perfect, schedule: with_changes()).events, with_changes()) == """
     Recovered catches
     when         by phone  record    fisher  species     kg
     day 1 07:16         1  02-00001                          withdrawal
@@ -97,13 +101,15 @@ test "recovered changes are marked, under the record that they change" {
 }
 
 test "an unfinished run says which changes are missing" {
-  expect verdict(played(Conditions { ..perfect, loss: 100 }, day: changed_day()), changed_day())
-    .contains("Phone 1 still lacks 1 catch, 1 correction and 1 withdrawal.\n")
+  expect verdict(
+    played(Conditions { ..perfect, loss: 100 }, schedule: with_changes()),
+    with_changes(),
+  ).contains("Phone 1 still lacks 1 catch, 1 correction and 1 withdrawal.\n")
 }
 
 test "every phone lacks an entry of the book that's still on paper" {
-  outcome = Outcome { ..played(perfect), unrecorded: changed_day().entries[4..] }
-  expect verdict(outcome, Day { ..changed_day(), is_book: true }).lines()[1..] == [
+  outcome = Outcome { ..played(perfect), unrecorded: with_changes().entries[4..] }
+  expect verdict(outcome, Schedule { ..with_changes(), is_book: true }).lines()[1..] == [
     "Phone 1 still lacks 1 withdrawal.",
     "Phone 2 still lacks 1 withdrawal.",
     "Dead batteries kept 1 withdrawal from being recorded.",

@@ -1,4 +1,4 @@
-// Plays out a day's entries a minute at a time, until the phones have nothing more to say.
+// Plays out a schedule's entries a minute at a time, until the phones have nothing more to say.
 import random
 import ./landings { Action, Entry, PhoneCount }
 import ./network { Conditions, Fate, Network, Percent, Wait }

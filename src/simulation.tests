@@ -9,7 +9,7 @@ pub const calm = Setup {
   seed: 1,
 }
 
-fn day_for(setup: Setup, count: Size, missed: Percent) -> List<Entry> {
+fn entries_for(setup: Setup, count: Size, missed: Percent) -> List<Entry> {
   landings.made_up(count, setup.phones, missed, setup.seed).entries
 }
 
@@ -57,7 +57,7 @@ type Loss = Int where 0 <= it <= 50
 type Phones = Int where 2 <= it <= 5
 type TagSize = Int where 1 <= it <= 16
 
-test "through lost texts and dead batteries, every phone gets the day's totals" (
+test "through lost texts and dead batteries, every phone gets the right totals" (
   seed: Int,
   phones: Phones,
   count: Catches,
@@ -75,15 +75,15 @@ test "through lost texts and dead batteries, every phone gets the day's totals" 
   format = Format { limit, tag }
   conditions = Conditions { loss, repeats, max_delay: 1m * Int(delay_minutes) }
   setup = Setup { phones, format, conditions, battery, recharge: 1h, deadline: 24h * 365, seed }
-  day = day_for(setup, count, missed)
-  outcome = run(setup, day)
+  entries = entries_for(setup, count, missed)
+  outcome = run(setup, entries)
 
   expect outcome.is_quiet and outcome.is_complete()
   expect outcome.respects_batteries(setup.recharge)
   expect outcome.sends_only_new_evaluations()
   expect outcome.texts().all(sms => sms.body.char_count() <= limit and sms.body.starts_with(start))
   for fisher in 0..8 {
-    expected = day.sum(entry => {
+    expected = entries.sum(entry => {
       if entry.action is :land(landed) and landed.fisher == fisher {
         landed.weight.units
       } else {
@@ -96,7 +96,7 @@ test "through lost texts and dead batteries, every phone gets the day's totals" 
 }
 
 test "lists that already agree cost two texts for each link, however long they are" {
-  expect run(calm, day_for(calm, each(300, 3000), missed: 0)).texts().size == 4
+  expect run(calm, entries_for(calm, each(300, 3000), missed: 0)).texts().size == 4
 }
 
 type Hours = Int where 1 <= it <= 40
@@ -118,9 +118,9 @@ test "if nothing is missed, a crowd at each landing time costs just what one lan
 }
 
 test "a catch that only one phone has reaches the others through the office" {
-  var day = day_for(calm, 300, missed: 0)
-  day[150] = Entry { ..day[150], phone: 3, missed_by: [1, 2] }
-  outcome = run(calm, day)
+  var entries = entries_for(calm, 300, missed: 0)
+  entries[150] = Entry { ..entries[150], phone: 3, missed_by: [1, 2] }
+  outcome = run(calm, entries)
   expect outcome.is_complete() and outcome.texts().size == 6
   recoveries = outcome.events.map(event => event.what).filter(what => what is :recovered(_, _))
   number = outcome.recorded[150]
@@ -129,20 +129,20 @@ test "a catch that only one phone has reaches the others through the office" {
 
 test "if no text gets through, the run ends at the deadline and says so" {
   setup = Setup { ..calm, conditions: Conditions { ..calm.conditions, loss: 100 } }
-  outcome = run(setup, day_for(setup, 50, missed: 20))
+  outcome = run(setup, entries_for(setup, 50, missed: 20))
   expect not outcome.is_quiet and not outcome.is_complete() and outcome.ended_at == calm.deadline
 }
 
 test "a landing waits on paper while its phone is dead" {
   setup = Setup { ..calm, battery: 100, recharge: 24h * 30 }
-  outcome = run(setup, day_for(setup, 50, missed: 0))
+  outcome = run(setup, entries_for(setup, 50, missed: 0))
   expect outcome.unrecorded.size > 0 and outcome.unrecorded.size + outcome.recorded.size == 50
   expect not outcome.is_complete()
 }
 
 test "phones still agree after batteries stay dead for long enough that texts expire" {
   setup = Setup { ..calm, battery: 20, recharge: 5h, deadline: 24h * 60, seed: each(1..4) }
-  outcome = run(setup, day_for(setup, 50, missed: 20))
+  outcome = run(setup, entries_for(setup, 50, missed: 20))
   expect outcome.events.any(event => event.what is :expired(_))
   expect outcome.respects_batteries(5h) and outcome.is_quiet and outcome.is_complete()
 }
@@ -297,7 +297,7 @@ test "phones that come back together record their paper in order, before that mi
 test "a missed change costs what a missed catch does, however long the list is" {
   action = each(correction_to(9), Action.withdraw(1))
   change = Entry { at: 18h, phone: 2, action, missed_by: [1, 3] }
-  outcome = run(calm, day_for(calm, each(300, 3000), missed: 0) + [change])
+  outcome = run(calm, entries_for(calm, each(300, 3000), missed: 0) + [change])
   expect outcome.is_quiet and outcome.is_complete() and outcome.texts().size == 6
 }
 

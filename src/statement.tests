@@ -14,13 +14,13 @@ test "rows follow the lists of names, and only cells that need it are quoted" {
   ]
 
   versions = catches.map(landed => Version.landing(Record { phone: 1, serial: 1, landed }))
-  day = Day {
+  schedule = Schedule {
     fishers: ["Das, Gopal", "Jamal", "Babul Mia"],
     species: ["rui", `"boal"`],
     entries: [],
   }
 
-  expect text(Tally(versions), day).lines() == [
+  expect text(Tally(versions), schedule).lines() == [
     "fisher,species,catches,kg",
     `"Das, Gopal",rui,1,0.01`,
     `"Das, Gopal","""boal""",2,1999.98`,
@@ -90,12 +90,13 @@ const short_texts = Setup { ..calm, format: Format { limit: 70 } }
 
 test "with no texts, each phone counts the last copy that it got of each slip" (lines: Lines) {
   (kept, file) = written(lines)
-  day = book.read(file, phones: 3, days: 6)
+  schedule = book.read(file, phones: 3, days: 6)
   no_texts = Conditions { loss: 100, repeats: 0, max_delay: 0s }
   setup = Setup { ..short_texts, conditions: no_texts, deadline: 24h * 6 }
-  outcome = simulation.run(setup, day.entries)
+  outcome = simulation.run(setup, schedule.entries)
   for phone in outcome.phones {
-    expect text(phone.ledger.tally(), day) == modeled(kept, line => not line.is_missed_by(phone.id))
+    expect text(phone.ledger.tally(), schedule)
+      == modeled(kept, line => not line.is_missed_by(phone.id))
   }
 }
 
@@ -108,12 +109,12 @@ test "once texts get through, every phone has the corrected book and falls silen
   seed: Int,
 ) {
   (kept, file) = written(lines)
-  day = book.read(file, phones: 3, days: 365)
+  schedule = book.read(file, phones: 3, days: 365)
   conditions = Conditions { loss, repeats, max_delay: 1m * Int(delay_minutes) }
   setup = Setup { ..short_texts, conditions, battery, deadline: 24h * 365, seed }
-  outcome = simulation.run(setup, day.entries)
+  outcome = simulation.run(setup, schedule.entries)
   expect outcome.is_quiet and outcome.is_complete()
   for phone in outcome.phones {
-    expect text(phone.ledger.tally(), day) == modeled(kept, _ => true)
+    expect text(phone.ledger.tally(), schedule) == modeled(kept, _ => true)
   }
 }
