@@ -106,6 +106,9 @@ fn verdict(outcome: Outcome, schedule: Schedule) -> Text {
   unrecorded = outcome.unrecorded.map(entry => entry.action.kind())
   for phone in outcome.phones {
     var lacking = kinds_in(outcome.recorded.filter(number => not phone.ledger.has(number)))
+
+    // A book lists what every phone should have, so they all lack an entry that was never recorded.
+    // The user has no list of made-up landings, so there a phone only lacks what another recorded.
     if schedule.is_book { lacking += unrecorded }
     if not lacking.is_empty() {
       text += "Phone {phone.id} still lacks {kinds_text(lacking)}.\n"
