@@ -2,9 +2,9 @@
 //
 // The list only grows, so a size is enough to name a snapshot: snapshot 40 is always the first 40
 // numbers. A phone can answer for any earlier snapshot without having kept a copy of it.
-import ./record { Fisher, Number, Record, Species }
+import ./record { Fisher, Number, Record, Slip, Species }
 import ./tally { Tally }
-import ./version { Part, Rank, Slip, Version }
+import ./version { Part, Rank, Version }
 
 pub type Ledger {
   pub readonly numbers: List<Number> = [],
@@ -90,7 +90,10 @@ pub fn Ledger.tally(self) -> Tally {
 test "a repeated catch counts once, and an alike one counts again" {
   landed = record.Catch { fisher: 7, species: 0, weight: 2.25 }
   var ledger = Ledger()
-  for serial in [1, 1, 2, 1, 2] { ledger.add(Record { phone: 3, serial, landed }.number()) }
+  for serial in [1, 1, 2, 1, 2] {
+    ledger.add(Record { slip: Slip { phone: 3, serial }, landed }.number())
+  }
+
   expect ledger.size() == 2
   expect ledger.tally().total(7) == 4.50
   expect ledger.tally().total(8) == 0
@@ -98,8 +101,7 @@ test "a repeated catch counts once, and an alike one counts again" {
 
 test "a correction moves a catch to another fisher, and a withdrawal takes it out" {
   first = Record {
-    phone: 3,
-    serial: 1,
+    slip: Slip { phone: 3, serial: 1 },
     landed: record.Catch { fisher: 7, species: 0, weight: 125 },
   }
 
@@ -108,6 +110,6 @@ test "a correction moves a catch to another fisher, and a withdrawal takes it ou
   ledger.add_all(Version.landing(first).numbers() + Version.correction(second, 0).numbers())
   expect ledger.tally().total(7) == 0 and ledger.tally().total(8) == 12.50
 
-  ledger.add_all(Version.withdrawal(version.slip_of(first)).numbers())
+  ledger.add_all(Version.withdrawal(first.slip).numbers())
   expect ledger.tally().total(7) == 0 and ledger.tally().total(8) == 0
 }

@@ -4,8 +4,8 @@
 // arrives, calls `tick` every minute or so, and sends the texts that it returns.
 import ./ledger { Ledger }
 import ./link { Link }
-import ./record { Catch, Number, PhoneId, Record, Serial }
-import ./version { Index, Slip, Version }
+import ./record { Catch, Number, PhoneId, Record, Serial, Slip }
+import ./version { Index, Version }
 import ./wire { Format, Message, Tag }
 
 pub data Sms { from: PhoneId, to: PhoneId, body: Text }
@@ -62,6 +62,14 @@ pub fn Phone.new(id: PhoneId, partners: [PhoneId], format: Format) -> Phone {
   Phone { id, format, links }
 }
 
+// The slip that has this serial number here.
+pub fn Phone.slip(self, serial: Serial) -> Slip {
+  // Other claims call this, so they'd share any mistake in it.
+  claim result.phone == @id and result.serial == serial
+
+  Slip { phone: @id, serial }
+}
+
 // Records a catch that was landed here. Returns none if the serial numbers have run out.
 pub fn Phone.record(edit self, landed: Catch, now: Duration) -> Number? {
   claim if result is none {
@@ -71,28 +79,29 @@ pub fn Phone.record(edit self, landed: Catch, now: Duration) -> Number? {
   // No earlier landing has this number, on this phone or on one with another id.
   claim if result is some(number) {
     @last_serial > old @last_serial
-      and number == Record { phone: @id, serial: @last_serial, landed }.number()
+      and number == Record { slip: @slip(@last_serial), landed }.number()
       and @ledger.numbers == old @ledger.numbers + [number]
   }
 
   // No serial number is passed over that this catch could have had.
   claim every serial: Serial {
     if old @last_serial < serial <= @last_serial {
-      @ledger.numbers.has(Record { phone: @id, serial, landed }.number())
-        or @ledger.rank(Slip { phone: @id, serial }) > 0
+      @ledger.numbers.has(Record { slip: @slip(serial), landed }.number())
+        or @ledger.rank(@slip(serial)) > 0
     }
   }
 
   // So the catch counts, however like an earlier one it is, and whatever the ledger held.
   claim if result is not none {
-    @has_added(:landing(Record { phone: @id, serial: @last_serial, landed }), old @ledger.numbers)
+    @has_added(:landing(Record { slip: @slip(@last_serial), landed }), old @ledger.numbers)
   }
 
   // An earlier phone that had this id may have listed the next number, or changed its slip.
   loop {
     @last_serial = try Serial.of(@last_serial + 1)
-    number = Record { phone: @id, serial: @last_serial, landed }.number()
-    if not @ledger.has(number) and @ledger.rank(Slip { phone: @id, serial: @last_serial }) == 0 {
+    slip = @slip(@last_serial)
+    number = Record { slip, landed }.number()
+    if not @ledger.has(number) and @ledger.rank(slip) == 0 {
       @keep(number, now)
       return number
     }
@@ -106,11 +115,10 @@ pub fn Phone.correct(edit self, serial: Serial, landed: Catch, now: Duration) ->
 
   claim if result is some(made) {
     made is :correction(record, _)
-      and record == Record { phone: @id, serial, landed }
+      and record == Record { slip: @slip(serial), landed }
       and @has_added(made, old @ledger.numbers)
   } else {
-    (old @ledger).rank(Slip { phone: @id, serial }) >= 100_000
-      and @ledger.numbers == old @ledger.numbers
+    (old @ledger).rank(@slip(serial)) >= 100_000 and @ledger.numbers == old @ledger.numbers
   }
 
   // No earlier version of the slip still counts beside it.
@@ -120,15 +128,11 @@ pub fn Phone.correct(edit self, serial: Serial, landed: Catch, now: Duration) ->
     }
   }
 
-  index = try Index.of(@ledger.rank(Slip { phone: @id, serial }))
-  correction = Version.correction(Record { phone: @id, serial, landed }, index)
+  corrected = Record { slip: @slip(serial), landed }
+  index = try Index.of(@ledger.rank(corrected.slip))
+  correction = Version.correction(corrected, index)
   @keep_all(correction.numbers(), now)
-  proof version.correction_is_newest(
-    Record { phone: @id, serial, landed },
-    index,
-    old @ledger.numbers,
-    @ledger.numbers,
-  )
+  proof version.correction_is_newest(corrected, index, old @ledger.numbers, @ledger.numbers)
   correction
 }
 
@@ -136,10 +140,10 @@ pub fn Phone.correct(edit self, serial: Serial, landed: Catch, now: Duration) ->
 pub fn Phone.withdraw(edit self, serial: Serial, now: Duration) -> Version {
   require 1 <= serial <= @last_serial
 
-  claim result == :withdrawal(Slip { phone: @id, serial })
+  claim result == :withdrawal(@slip(serial))
   claim version.is_newest(result, @ledger.numbers)
 
-  withdrawal = Version.withdrawal(Slip { phone: @id, serial })
+  withdrawal = Version.withdrawal(@slip(serial))
   @keep_all(withdrawal.numbers(), now)
   withdrawal
 }

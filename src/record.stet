@@ -27,23 +27,34 @@ pub type Weight = Kg where 0 <= it <= 999.99
 pub type Fisher = Int where 0 <= it < max_fishers
 pub type Species = Int where 0 <= it < max_species
 
+// Phones know a slip by who landed it, and the serial number that it got there.
+pub data Slip { phone: PhoneId, serial: Serial }
+Slip is Ordered
+
 pub data Catch { fisher: Fisher, species: Species, weight: Weight }
-pub data Record { phone: PhoneId, serial: Serial, landed: Catch }
+pub data Record { slip: Slip, landed: Catch }
+
+pub type SlipDigits = Int where 0 <= it < 10_000_000
+
+pub fn Slip.digits(self) -> SlipDigits { @phone * 100_000 + @serial }
+
+pub fn Slip.of(digits: SlipDigits) -> Slip {
+  Slip { phone: digits / 100_000, serial: digits % 100_000 }
+}
 
 pub fn Record.number(self) -> LandingNumber {
-  id = @phone * 100_000 + @serial
-  ((id * 10_000 + @landed.fisher) * 100 + @landed.species) * 100_000 + @landed.weight.units
+  ((@slip.digits() * 10_000 + @landed.fisher) * 100 + @landed.species) * 100_000
+    + @landed.weight.units
 }
 
 pub fn Record.of(number: LandingNumber) -> Record {
-  id = number / 100_000_000_000
   landed = Catch {
     fisher: number / 10_000_000 % 10_000,
     species: number / 100_000 % 100,
     weight: Kg.units(number % 100_000),
   }
 
-  Record { phone: id / 100_000, serial: id % 100_000, landed }
+  Record { slip: Slip.of(number / 100_000_000_000), landed }
 }
 
 // So no two records have the same number.
@@ -51,5 +62,5 @@ pub proof fn number_reads_back(record: Record) { claim Record.of(record.number()
 
 test "the digits are laid out as the diagram shows" {
   landed = Catch { fisher: 42, species: 5, weight: 12.50 }
-  expect Record { phone: 3, serial: 17, landed }.number() == 3_00017_0042_05_01250
+  expect Record { slip: Slip { phone: 3, serial: 17 }, landed }.number() == 3_00017_0042_05_01250
 }

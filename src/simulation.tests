@@ -291,7 +291,7 @@ test "phones that come back together record their paper in order, before that mi
   world.play_minute([by_phone_3, by_phone_2, by_phone_3])
   world.play_until(calm.recharge)
   world.play_minute([Entry { ..by_phone_2, phone: office_id }])
-  expect world.recorded.map(number => record.Record.of(number).phone) == [3, 2, 3, 1]
+  expect world.recorded.map(number => record.Record.of(number).slip.phone) == [3, 2, 3, 1]
 }
 
 test "a missed change costs what a missed catch does, however long the list is" {

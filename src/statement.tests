@@ -1,6 +1,6 @@
 import ./book
 import ./network { Conditions, Percent }
-import ./record { Catch, Record }
+import ./record { Catch, Record, Slip }
 import ./simulation { Setup, calm }
 import ./version { Version }
 import ./wire { Format }
@@ -13,7 +13,8 @@ test "rows follow the lists of names, and only cells that need it are quoted" {
     Catch { fisher: 0, species: 1, weight: 999.99 },
   ]
 
-  versions = catches.map(landed => Version.landing(Record { phone: 1, serial: 1, landed }))
+  versions =
+    catches.map(landed => Version.landing(Record { slip: Slip { phone: 1, serial: 1 }, landed }))
   schedule = Schedule {
     fishers: ["Das, Gopal", "Jamal", "Babul Mia"],
     species: ["rui", `"boal"`],

@@ -7,17 +7,13 @@
 //     1 03 00017 0042 05 00000    A correction's fisher and species, and its index.
 //     20 03 00017 00000 01250     The same correction's index, and its weight.
 //     21 0000000000 03 00017      The withdrawal.
-import ./record { Catch, Fisher, Kg, Number, PhoneId, Record, Serial, Species, Weight }
+import ./record { Catch, Fisher, Kg, Number, Record, Slip, Species, Weight }
 
 pub const max_corrections = 100_000
 
 const names_start = 1_000_000_000_000_000_000
 const weights_start = 2_000_000_000_000_000_000
 const withdrawals_start = 2_100_000_000_000_000_000
-
-// Phones know a slip by who landed it, and the serial number that it got there.
-pub data Slip { phone: PhoneId, serial: Serial }
-Slip is Ordered
 
 // How many corrections of the slip came before this one.
 pub type Index = Int where 0 <= it < max_corrections
@@ -36,16 +32,6 @@ pub type Part =
   | weight(Slip, Index, Weight)
   | withdrawal(Slip)
 
-type SlipDigits = Int where 0 <= it < 10_000_000
-
-fn Slip.digits(self) -> SlipDigits { @phone * 100_000 + @serial }
-
-fn Slip.of(digits: SlipDigits) -> Slip {
-  Slip { phone: digits / 100_000, serial: digits % 100_000 }
-}
-
-pub fn slip_of(record: Record) -> Slip { Slip { phone: record.phone, serial: record.serial } }
-
 pub fn Version.kind(self) -> Kind {
   match self {
     :landing(_) => :landing
@@ -56,7 +42,7 @@ pub fn Version.kind(self) -> Kind {
 
 pub fn Version.slip(self) -> Slip {
   match self {
-    :landing(record) | :correction(record, _) => slip_of(record)
+    :landing(record) | :correction(record, _) => record.slip
     :withdrawal(slip) => slip
   }
 }
@@ -111,7 +97,7 @@ pub proof fn number_reads_back(number: Number) { claim Part.of(number).number() 
 
 pub fn Part.slip(self) -> Slip {
   match self {
-    :landing(record) => slip_of(record)
+    :landing(record) => record.slip
     :names(slip, _, _, _) | :weight(slip, _, _) | :withdrawal(slip) => slip
   }
 }
@@ -128,8 +114,8 @@ pub fn Version.numbers(self) -> List<Number> {
   match self {
     :landing(record) => [Part.landing(record).number()]
     :correction(record, index) => [
-      Part.names(slip_of(record), index, record.landed.fisher, record.landed.species).number(),
-      Part.weight(slip_of(record), index, record.landed.weight).number(),
+      Part.names(record.slip, index, record.landed.fisher, record.landed.species).number(),
+      Part.weight(record.slip, index, record.landed.weight).number(),
     ]
     :withdrawal(slip) => [Part.withdrawal(slip).number()]
   }
@@ -141,8 +127,8 @@ pub spec fn is_held(version: Version, numbers: [Number]) -> Bool {
     :landing(record) => numbers.has(Part.landing(record).number())
     :correction(record, index) => {
       Catch { fisher, species, weight } = record.landed
-      numbers.has(Part.names(slip_of(record), index, fisher, species).number())
-        and numbers.has(Part.weight(slip_of(record), index, weight).number())
+      numbers.has(Part.names(record.slip, index, fisher, species).number())
+        and numbers.has(Part.weight(record.slip, index, weight).number())
     }
     :withdrawal(slip) => numbers.has(Part.withdrawal(slip).number())
   }
@@ -246,7 +232,7 @@ fn Part.version(self, weights: Map<(Slip, Index), Weight>) -> Version? {
     :landing(record) => :landing(record)
     :names(slip, index, fisher, species) => {
       landed = Catch { fisher, species, weight: try weights.get((slip, index)) }
-      :correction(Record { phone: slip.phone, serial: slip.serial, landed }, index)
+      :correction(Record { slip, landed }, index)
     }
     :weight(_, _, _) => none
     :withdrawal(slip) => :withdrawal(slip)

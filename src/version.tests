@@ -1,5 +1,5 @@
 fn weighing(weight: Weight) -> Record {
-  Record { phone: 3, serial: 17, landed: Catch { fisher: 42, species: 5, weight } }
+  Record { slip: Slip { phone: 3, serial: 17 }, landed: Catch { fisher: 42, species: 5, weight } }
 }
 
 test "the digits are laid out as the diagram shows" {
@@ -28,10 +28,10 @@ test "the newest version stands, whichever others came and in whatever order" (a
     :correction(weighing(21.50), 0),
     :correction(weighing(12.50), 1),
     :correction(weighing(125), max_corrections - 1),
-    :withdrawal(slip_of(weighing(125))),
+    :withdrawal(weighing(125).slip),
   ]
 
-  other_slip = Version.landing(Record { ..weighing(125), phone: 4 })
+  other_slip = Version.landing(Record { ..weighing(125), slip: Slip { phone: 4, serial: 17 } })
   var numbers = other_slip.numbers(), latest = 0
   for arrival in arrivals {
     at = Int(arrival) % history.size
