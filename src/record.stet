@@ -34,27 +34,38 @@ Slip is Ordered
 pub data Catch { fisher: Fisher, species: Species, weight: Weight }
 pub data Record { slip: Slip, landed: Catch }
 
-pub type SlipDigits = Int where 0 <= it < 10_000_000
+// A field's base is how many values its digits can hold. Fishers and species use their limits.
+const serial_base = max_serial + 1
+const slip_base = (max_phones + 1) * serial_base
+pub const weight_base = 100_000
 
-pub fn Slip.digits(self) -> SlipDigits { @phone * 100_000 + @serial }
+pub type SlipDigits = Int where 0 <= it < slip_base
+
+pub fn Slip.digits(self) -> SlipDigits { @phone * serial_base + @serial }
 
 pub fn Slip.of(digits: SlipDigits) -> Slip {
-  Slip { phone: digits / 100_000, serial: digits % 100_000 }
+  Slip { phone: digits / serial_base, serial: digits % serial_base }
+}
+
+// All of a landing's digits but its weight. A correction has them too.
+pub type NamesDigits = Int where 0 <= it < slip_base * max_fishers * max_species
+
+pub fn names_digits(slip: Slip, fisher: Fisher, species: Species) -> NamesDigits {
+  (slip.digits() * max_fishers + fisher) * max_species + species
+}
+
+pub fn names_in(digits: NamesDigits) -> (Slip, Fisher, Species) {
+  slip = Slip.of(digits / (max_fishers * max_species))
+  (slip, digits / max_species % max_fishers, digits % max_species)
 }
 
 pub fn Record.number(self) -> LandingNumber {
-  ((@slip.digits() * 10_000 + @landed.fisher) * 100 + @landed.species) * 100_000
-    + @landed.weight.units
+  names_digits(@slip, @landed.fisher, @landed.species) * weight_base + @landed.weight.units
 }
 
 pub fn Record.of(number: LandingNumber) -> Record {
-  landed = Catch {
-    fisher: number / 10_000_000 % 10_000,
-    species: number / 100_000 % 100,
-    weight: Kg.units(number % 100_000),
-  }
-
-  Record { slip: Slip.of(number / 100_000_000_000), landed }
+  (slip, fisher, species) = names_in(number / weight_base)
+  Record { slip, landed: Catch { fisher, species, weight: Kg.units(number % weight_base) } }
 }
 
 // So no two records have the same number.

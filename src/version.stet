@@ -7,7 +7,7 @@
 //     1 03 00017 0042 05 00000    A correction's fisher and species, and its index.
 //     20 03 00017 00000 01250     The same correction's index, and its weight.
 //     21 0000000000 03 00017      The withdrawal.
-import ./record { Catch, Fisher, Kg, Number, Record, Slip, Species, Weight }
+import ./record { Catch, Fisher, Kg, Number, Record, Slip, Species, Weight, weight_base }
 
 pub const max_corrections = 100_000
 
@@ -67,9 +67,9 @@ fn Part.number(self) -> Number {
   match self {
     :landing(record) => record.number()
     :names(slip, index, fisher, species) =>
-      names_start + ((slip.digits() * 10_000 + fisher) * 100 + species) * 100_000 + index
+      names_start + record.names_digits(slip, fisher, species) * max_corrections + index
     :weight(slip, index, weight) =>
-      weights_start + (slip.digits() * 100_000 + index) * 100_000 + weight.units
+      weights_start + (slip.digits() * max_corrections + index) * weight_base + weight.units
     :withdrawal(slip) => withdrawals_start + slip.digits()
   }
 }
@@ -78,14 +78,14 @@ pub fn Part.of(number: Number) -> Part {
   if number < names_start { return :landing(Record.of(number)) }
   if number < weights_start {
     digits = number - names_start
-    slip = Slip.of(digits / 100_000_000_000)
-    return :names(slip, digits % 100_000, digits / 10_000_000 % 10_000, digits / 100_000 % 100)
+    (slip, fisher, species) = record.names_in(digits / max_corrections)
+    return :names(slip, digits % max_corrections, fisher, species)
   }
 
   if number < withdrawals_start {
     digits = number - weights_start
-    slip = Slip.of(digits / 10_000_000_000)
-    return :weight(slip, digits / 100_000 % 100_000, Kg.units(digits % 100_000))
+    slip = Slip.of(digits / (max_corrections * weight_base))
+    return :weight(slip, digits / weight_base % max_corrections, Kg.units(digits % weight_base))
   }
 
   :withdrawal(Slip.of(number - withdrawals_start))
