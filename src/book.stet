@@ -4,13 +4,14 @@ import ./landings { Action, Schedule, Entry, PhoneCount }
 import ./record { Catch, Fisher, Kg, PhoneId, Serial, Species, Weight }
 import ./version
 
-const header = "day,time,phone,action,slip,fisher,species,kg,missed_by"
+// This is a LogLine so that a refusal gives it without quotes.
+const header: LogLine = "day,time,phone,action,slip,fisher,species,kg,missed_by"
 const no_break_space = "\u{a0}"
 
 pub data Refusal { line: Size, problem: Problem }
 
 pub table Problem      | message: LogLine {
-  wrong_header         | "the header has to be day,time,phone,action,slip,fisher,species,kg,missed_by"
+  wrong_header         | "the header has to be {header}"
   wrong_cell_count     | "a row has to have 9 cells"
   bad_day              | "day has to be from 1 to --days"
   bad_time             | "time has to be from 00:00 to 23:59"

@@ -37,7 +37,7 @@ test "a limit that leaves no room for an evaluation after the tag is refused" wi
 test "a book that can't be read is refused, and so are options for a made-up day" with scenarios {
   with_tool(() => {
     expect is_refused(run_command("--book book.csv"), "no such file")
-    expect is_refused(run_book("", "day,time\n"), "line 1: the header")
+    expect is_refused(run_book("", "day,time\n"), "line 1: the header has to be {header}")
     expect is_refused(run_book("--catches 500", header), "can't be given with --book")
     expect is_refused(run_book("--catches 5", header + missed_changes), "--catches")
     expect is_refused(run_book("--missed 1", header), "can't be given with --book")
