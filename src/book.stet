@@ -49,6 +49,8 @@ type Row {
   missed_by: List<PhoneId>,
 }
 
+// What a row does to the slip that it labels. An Action needs the slip's serial number too, which
+// isn't known until the rows are in time order. `Slips.play` then turns one into the other.
 type Deed = land(Catch) | correct(Catch) | withdraw
 
 type RowReader {
@@ -182,6 +184,9 @@ fn entries_for(rows: [Row]) -> List<Entry> {
   entries
 }
 
+// A change reaches its slip only if `Phone.record` gives the same serial numbers as are counted
+// here. It does, since a phone records its landings in this order, even from paper. It only skips a
+// number that an earlier phone with its id has used, and a simulation has no such phone.
 fn Slips.play(edit self, row: Row) -> Action {
   if row.deed is :land(landed) {
     if @by_label.has(row.slip) { fail Problem.landed_twice }

@@ -71,6 +71,7 @@ pub fn Phone.slip(self, serial: Serial) -> Slip {
 }
 
 // Records a catch that was landed here. Returns none if the serial numbers have run out.
+// `Slips.play`, in book.stet, relies on their counting up from 1 if no other phone had this id.
 pub fn Phone.record(edit self, landed: Catch, now: Duration) -> Number? {
   claim if result is none {
     @last_serial == 99_999 and @ledger.numbers == old @ledger.numbers
