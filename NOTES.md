@@ -1,22 +1,20 @@
 # Notes
 
 ## Rules that must always hold
-1. No text is longer than the character limit, counting any tag and its space.
+1. No text is longer than the character limit. With a tag, every text begins with the tag and one
+   space, which count toward the limit.
 2. Evaluations from different snapshots are never combined.
 3. A solution that fails its spare checks is never applied.
-4. Each catch counts exactly once in its fisher's total, however often it's sent, until it's
-   withdrawn.
+4. Each catch counts exactly once in its fisher's total, however often it's sent. At every moment, a
+   phone counts it in the newest version that it has got, and never after getting its withdrawal.
 5. No catch is lost or made up, whatever happens to texts and batteries.
 6. Once texts get through, every phone ends up with every catch and every change, so its totals are
    those of the corrected book, and then the texting stops.
-7. At every moment, each phone counts a slip once at most, in the newest version that it has got,
-   and never after getting its withdrawal.
-8. With a tag, every text that a phone sends begins with the tag and one space.
-9. No book is played whose slips, fishers or species include an empty one, or one with a line break
+7. No book is played whose slips, fishers or species include an empty one, or one with a line break
    inside.
-10. The bill goes by what the phones missed, and not by how many landings they all got while texts
-    were on their way.
-11. While texts get through, new landings never keep earlier missed catches from being recovered.
+8. The bill goes by what the phones missed, and not by how many landings they all got while texts
+   were on their way.
+9. While texts get through, new landings never keep earlier missed catches from being recovered.
 
 ## Other rules
 - A record has room for 99 phones, 99,999 landings on each, 10,000 fishers, 100 species and

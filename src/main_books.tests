@@ -3,6 +3,34 @@
 import server/scenarios { CommandResult }
 import ./main { header, perfect_pair, run_book, with_tool }
 
+const readme: [u8] = embed "../README.md"
+
+// Whether README.md has this text indented, between blank lines.
+fn is_in_readme(text: Str) -> Bool {
+  block = text.lines().map(line => "    {line}").join("\n").replace("\n    \n", "\n\n")
+  readme.contains("\n\n{block}\n\n")
+}
+
+test "README.md's example runs as it's shown" with scenarios {
+  rows = """
+    1,06:30,2,land,A1,Rahima,ilish,125,
+    1,06:40,2,land,A2,Jamal,rui,4,1
+    1,06:45,3,land,B1,Rahima,ilish,3.25,
+    1,06:50,3,land,B2,Jamal,boal,6,
+    1,07:00,2,correct,A1,Rahima,ilish,12.5,1 3
+    1,07:10,3,withdraw,B2,,,,1
+
+    """
+
+  expect is_in_readme(header + rows)
+  with_tool(() => {
+    for arguments in ["--phones 3", "--phones 3 --statement"] {
+      run = run_book(arguments, header + rows)
+      expect run.exit_code == 0 and is_in_readme(run.stdout)
+    }
+  })
+}
+
 test "a book's report has what was recovered, the totals and the bill" with scenarios {
   rows = """
     1,07:43,1,land,A1,Jamal,pangas,11.6,2
