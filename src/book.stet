@@ -1,6 +1,6 @@
 // Reads the cooperative's landing book, and refuses one that can't be played.
 import csv
-import ./landings { Action, Schedule, Entry, PhoneCount }
+import ./landings { Action, Entry, PhoneCount, Schedule }
 import ./record { Catch, Fisher, Kg, PhoneId, Serial, Species, Weight }
 import ./version
 

@@ -17,7 +17,7 @@ const answer_wait = 15m
 const first_retry_wait = 1h
 const longest_retry_wait = 8h
 
-// An offer waits for a pause in the landings. `pause_for` says which end waits for which.
+// An offer waits for a pause in the landings: a short one at one end, and a long one at the other.
 const short_pause = 1h
 const long_pause = 2h
 

@@ -4,7 +4,7 @@ import csv
 import io
 import ./bill { Price }
 import ./book
-import ./landings { Schedule, PhoneCount }
+import ./landings { PhoneCount, Schedule }
 import ./network { Conditions, Percent, Wait }
 import ./record
 import ./report

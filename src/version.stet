@@ -208,7 +208,7 @@ proof fn found_once(numbers: [Number], weights: Map<(Slip, Index), Weight>) {
       number == last
     }
   } by {
-    number_reads_back(last)
+    number_reads_back(last)  // Two numbers that say the same thing are the same number.
   }
 }
 
